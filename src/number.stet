@@ -1,0 +1,87 @@
+// Exact decimals with any number of digits.
+import big { Integer }
+import system
+
+// The number is coefficient × 10^exponent. So 1.50 and 1.5 are equal but not `==`, and can be
+// written differently.
+pub data Number { coefficient: Integer, exponent: Int }
+
+// The coefficient that this number would have with the given exponent, if that's the lower one.
+pub spec fn Number.lined_up(self, exponent: Int) -> Int {
+  @coefficient.value() * big.power(10, @exponent - exponent)
+}
+
+// What `a <= b` means in claims.
+pub spec fn at_most(a: Number, b: Number) -> Bool {
+  a.lined_up(b.exponent) <= b.lined_up(a.exponent)
+}
+
+pub fn Number.new(coefficient: Int, exponent: Int) -> Number {
+  Number { coefficient: Integer.from_int(coefficient), exponent }
+}
+
+// Reads a number such as 12, -0.50 or 1.5e+06, and drops its trailing zeros. Returns none for
+// anything else, or if the exponent is beyond an i32.
+pub fn Number.read(text: Str) -> Number? {
+  lower = text.lower_ascii()
+  (mantissa, suffix) = lower.cut('e')
+  shift = if suffix is some(power) { try i32.of(try power.to_int()) } else { 0 }
+
+  unsigned = mantissa.strip_prefix("-") else mantissa.trim_prefix("+")
+  (whole, after_point) = unsigned.cut('.')
+  fraction = after_point else ""
+  digits = whole + fraction
+  if digits.is_empty() { return none }
+
+  last = digits.bytes.find_last_where(digit => digit != '0') else return Number(0, 0)
+  kept = try big.Nat.parse_decimal(digits.first_bytes(last + 1), system.no_limit)
+  Number {
+    coefficient: Integer.from_sign_and_magnitude(mantissa.starts_with("-"), kept),
+    exponent: Int(shift) + whole.size - (last + 1),
+  }
+}
+
+pub fn Number.is_zero(self) -> Bool { @coefficient.is_zero() }
+
+pub fn Number.is_positive(self) -> Bool {
+  claim result == (@coefficient.value() > 0)
+
+  @coefficient.sign() > 0
+}
+
+// The power of ten of the first digit: 2 for 350, and -2 for 0.035.
+pub fn Number.magnitude(self) -> Int { @exponent + @coefficient.magnitude.decimal().size - 1 }
+
+fn Number.line_up(self, exponent: Int) -> Integer {
+  claim result.value() == @lined_up(exponent)
+
+  if @exponent <= exponent { return @coefficient }
+  @coefficient.mul(Integer.from_int(10).pow(@exponent - exponent))
+}
+
+// Returns -1, 0 or 1 as this number is less than, equal to or greater than the other.
+pub fn Number.compare(self, other: Number) -> Int {
+  claim (result <= 0) == at_most(self, other)
+  claim (result >= 0) == at_most(other, self)
+
+  @line_up(other.exponent).compare(other.line_up(@exponent))
+}
+
+pub fn Number.minus(self, other: Number) -> Number {
+  Number {
+    coefficient: @line_up(other.exponent).sub(other.line_up(@exponent)),
+    exponent: min(@exponent, other.exponent),
+  }
+}
+
+pub fn Number.times(self, count: Integer) -> Number {
+  claim result.exponent == @exponent
+  claim result.coefficient.value() == @coefficient.value() * count.value()
+
+  Number { coefficient: @coefficient.mul(count), exponent: @exponent }
+}
+
+// Returns the nearest float to the quotient, or none if there's no finite one.
+pub fn Number.ratio(self, divisor: Number) -> F64? {
+  @line_up(divisor.exponent).divide_to_float(divisor.line_up(@exponent))
+}
