@@ -1,0 +1,21 @@
+// Helpers for writing numbers and ranges in tests.
+import ./number { Number }
+import ./scale { Range }
+
+pub fn exact(text: Str) -> Number { Number.read(text) else panic("a sample is a number") }
+
+pub fn range(low: Str, high: Str) -> Range { Range { low: exact(low), high: exact(high) } }
+
+// Generated data. The offset makes ranges that are narrow for their size.
+pub data Sample { a: i16, a_exponent: i8, b: i16, b_exponent: i8, offset: Int? }
+
+pub fn Sample.range(self) -> Range {
+  (a, b) = if @offset is some(offset) {
+    start = Number(offset, @a_exponent)
+    (start, start.minus(Number(@b, @a_exponent)))
+  } else {
+    (Number(@a, @a_exponent), Number(@b, @b_exponent))
+  }
+
+  if a.compare(b) <= 0 { Range { low: a, high: b } } else { Range { low: b, high: a } }
+}

@@ -1,0 +1,45 @@
+// Ranges of values, and where a value falls along one.
+import ./number { Number, at_most }
+
+pub table Scale | title: Str {
+  linear        | "linear"
+  log           | "logarithmic"
+}
+
+pub data Range { low: Number, high: Number } where low.compare(high) <= 0
+
+pub fn Range.is_flat(self) -> Bool { @low.compare(@high) == 0 }
+
+pub fn Range.span(self) -> Number { @high.minus(@low) }
+
+// Whether an axis with these ticks has a length, and reaches both ends of the data.
+pub spec fn includes(ticks: [Number], data: Range) -> Bool {
+  ticks.size >= 2 and at_most(ticks[0], data.low) and at_most(data.high, ticks[ticks.size - 1])
+}
+
+// The natural logarithm of a positive number, which may be beyond any float.
+fn ln(value: Number) -> F64 {
+  magnitude = value.magnitude()
+  leading = value.ratio(Number(1, magnitude)) else panic("this is between 1 and 10")
+  leading.ln() + F64(magnitude) * F64(10).ln()
+}
+
+// Whether a logarithmic scale bends too little over this range to move a tick. Floats can't tell
+// the logarithms of such a range's ends apart well enough to use them.
+fn Range.is_nearly_straight(self) -> Bool { @span().magnitude() < @low.magnitude() - 6 }
+
+// Returns where a value is on an axis, from 0 at its low end to 1 at its high end. A value that's
+// off the axis is beyond those, and may be infinitely far. This is for layout, and never gives a
+// tick its value.
+pub fn Scale.position(self, axis: Range, value: Number) -> F64 {
+  require not axis.is_flat()
+
+  if self is :log and not axis.is_nearly_straight() {
+    if not value.is_positive() { return -F64.infinity() }
+    start = ln(axis.low)
+    return (ln(value) - start) / (ln(axis.high) - start)
+  }
+
+  offset = value.minus(axis.low)
+  offset.ratio(axis.span()) else if offset.is_positive() { F64.infinity() } else { -F64.infinity() }
+}
