@@ -81,6 +81,23 @@ pub fn Number.times(self, count: Integer) -> Number {
   Number { coefficient: @coefficient.mul(count), exponent: @exponent }
 }
 
+// Returns the largest count of steps that doesn't go above this number.
+pub fn Number.steps_below(self, step: Number) -> Integer {
+  require step.is_positive()
+  claim result.value() * step.lined_up(@exponent) <= @lined_up(step.exponent)
+
+  @line_up(step.exponent).div_rounded(step.line_up(@exponent), :floor) else panic("a step isn't 0")
+}
+
+// Returns the smallest count of steps that reaches this number.
+pub fn Number.steps_above(self, step: Number) -> Integer {
+  require step.is_positive()
+  claim result.value() * step.lined_up(@exponent) >= @lined_up(step.exponent)
+
+  @line_up(step.exponent).div_rounded(step.line_up(@exponent), :ceiling)
+    else panic("a step isn't 0")
+}
+
 // Returns the nearest float to the quotient, or none if there's no finite one.
 pub fn Number.ratio(self, divisor: Number) -> F64? {
   @line_up(divisor.exponent).divide_to_float(divisor.line_up(@exponent))

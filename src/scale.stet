@@ -12,6 +12,9 @@ pub fn Range.is_flat(self) -> Bool { @low.compare(@high) == 0 }
 
 pub fn Range.span(self) -> Number { @high.minus(@low) }
 
+// One way to mark an axis. The rounder its ticks are, the lower the cost.
+pub data Proposal { ticks: List<Number>, roundness_cost: F64 }
+
 // Whether an axis with these ticks has a length, and reaches both ends of the data.
 pub spec fn includes(ticks: [Number], data: Range) -> Bool {
   ticks.size >= 2 and at_most(ticks[0], data.low) and at_most(data.high, ticks[ticks.size - 1])

@@ -1,0 +1,76 @@
+// Proposes ticks that are consecutive multiples of one round step.
+import ./number { Number, at_most }
+import ./scale { Proposal, Range, includes }
+
+// More intervals than this are never the best choice, so they aren't worth measuring.
+const max_intervals = 15.0
+
+// A step is one of these times a power of ten. The cost says how much less round it is than 1.
+table Step     | coefficient: Int | exponent: Int | cost: F64 {
+  one          | 1                | 0             | 0.0
+  two          | 2                | 0             | 0.1
+  two_and_half | 25               | -1            | 0.3
+  five         | 5                | 0             | 0.1
+}
+
+// The ticks share an exponent, so their coefficients say how far apart they are.
+pub spec fn is_evenly_spaced(ticks: [Number]) -> Bool {
+  if ticks.size < 2 { return false }
+  gap = ticks[1].coefficient.value() - ticks[0].coefficient.value()
+  gap > 0 and every i in 1..ticks.size {
+    ticks[i].exponent == ticks[0].exponent
+      and ticks[i].coefficient.value() - ticks[i - 1].coefficient.value() == gap
+  }
+}
+
+// Returns the multiples of the step from the last at or below the data to the first at or above it.
+fn multiples_around(data: Range, step: Number) -> List<Number> {
+  require step.is_positive()
+  claim includes(result, data)
+  claim is_evenly_spaced(result)
+
+  var first = data.low.steps_below(step), last = data.high.steps_above(step)
+  if first.compare(last) >= 0 {
+    // All of the data is on one tick, so give it a neighbor on each side.
+    (first, last) = (last.sub_int(1), first.add_int(1))
+  }
+
+  prove step.lined_up(data.low.exponent) > 0 and step.lined_up(data.high.exponent) > 0
+  prove first.value() * step.lined_up(data.low.exponent) <= data.low.lined_up(step.exponent)
+  prove last.value() * step.lined_up(data.high.exponent) >= data.high.lined_up(step.exponent)
+  intervals = last.sub(first).to_int() else panic("a step is near the size of the data")
+  ticks = List.filled_by(intervals + 1, i => step.times(first.add_int(i)))
+  prove ticks[0].lined_up(data.low.exponent) == first.value() * step.lined_up(data.low.exponent)
+  prove ticks[intervals].lined_up(data.high.exponent)
+    == last.value() * step.lined_up(data.high.exponent)
+  ticks
+}
+
+pub fn proposals(data: Range) -> List<Proposal> {
+  claim result.size > 0
+  claim every proposal in result {
+    includes(proposal.ticks, data) and is_evenly_spaced(proposal.ticks)
+  }
+
+  if data.is_flat() {
+    last_digit = Number(1, data.low.exponent)
+    return [Proposal { ticks: multiples_around(data, last_digit), roundness_cost: 0.0 }]
+  }
+
+  span = data.span()
+  magnitude = span.magnitude()
+  var found = List<Proposal>()
+  for power in magnitude - 1..magnitude + 1 {
+    for round in Step.all {
+      step = Number(round.coefficient, power + round.exponent)
+      if span.ratio(step) is some(intervals) and intervals <= max_intervals {
+        found.push(Proposal { ticks: multiples_around(data, step), roundness_cost: round.cost })
+      }
+    }
+  }
+
+  // This step is longer than all of the data, for an axis with very little room.
+  longest = Number(1, magnitude + 1)
+  found.push(Proposal { ticks: multiples_around(data, longest), roundness_cost: Step.one.cost })
+  found
+}
