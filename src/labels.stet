@@ -20,7 +20,9 @@ fn scientific_digits(value: Number) -> Text {
   digits = value.coefficient.magnitude.decimal()
   last = digits.bytes.find_last_where(digit => digit != '0') else return "0"
   fraction = if last == 0 { "" } else { ".{digits[1..last + 1]}" }
-  "{digits[..1]}{fraction}e{value.magnitude()}"
+  magnitude = value.magnitude()
+  power = if magnitude == 0 { "" } else { "e{magnitude}" }
+  "{digits[..1]}{fraction}{power}"
 }
 
 fn with_sign(value: Number, digits: Str) -> Text {

@@ -1,9 +1,6 @@
 // Proposes ticks that are consecutive multiples of one round step.
 import ./number { Number, at_most }
-import ./scale { Proposal, Range, includes }
-
-// More intervals than this are never the best choice, so they aren't worth measuring.
-const max_intervals = 15.0
+import ./scale { Proposal, Range, includes, max_intervals }
 
 // A step is one of these times a power of ten. The cost says how much less round it is than 1.
 table Step     | coefficient: Int | exponent: Int | cost: F64 {
@@ -63,7 +60,7 @@ pub fn proposals(data: Range) -> List<Proposal> {
   for power in magnitude - 1..magnitude + 1 {
     for round in Step.all {
       step = Number(round.coefficient, power + round.exponent)
-      if span.ratio(step) is some(intervals) and intervals <= max_intervals {
+      if span.ratio(step) is some(intervals) and intervals <= F64(max_intervals) {
         found.push(Proposal { ticks: multiples_around(data, step), roundness_cost: round.cost })
       }
     }

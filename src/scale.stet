@@ -12,6 +12,9 @@ pub fn Range.is_flat(self) -> Bool { @low.compare(@high) == 0 }
 
 pub fn Range.span(self) -> Number { @high.minus(@low) }
 
+// Ticks that cut the data into more intervals than this aren't worth proposing.
+pub const max_intervals = 15
+
 // One way to mark an axis. The rounder its ticks are, the lower the cost.
 pub data Proposal { ticks: List<Number>, roundness_cost: F64 }
 

@@ -1,0 +1,84 @@
+// Proposes ticks for a logarithmic axis.
+import ./linear
+import ./number { Number, at_most }
+import ./scale { Proposal, Range, includes, max_intervals }
+
+// Evenly spaced values suit data within a decade or so, but don't look logarithmic.
+const even_values_cost = 0.3
+
+type Digit = Int where 1 <= it <= 9
+type Digits = List<Digit> where it.size > 0
+type Stride = Int where it >= 1
+
+// An endless series of ticks: these digits in every decade that's a multiple of the stride.
+type Ladder { digits: Digits, stride: Stride, roundness_cost: F64 }
+
+fn Ladder.rung(self, index: Int) -> Number {
+  claim result.is_positive()
+
+  Number(@digits[index.floor_mod(@digits.size)], index.floor_div(@digits.size) * @stride)
+}
+
+// Returns the rungs from the last at or below the data to the first at or above it. If all of the
+// data is on one rung, that gets a neighbor on each side.
+fn Ladder.rungs_around(self, data: Range) -> List<Number> {
+  claim includes(result, data)
+  claim every tick in result { tick.is_positive() }
+
+  least_margin = if data.is_flat() { 1 } else { 0 }
+  var index = (data.low.magnitude().floor_div(@stride) + 1) * @digits.size
+  while data.low.compare(@rung(index)) < least_margin { index -= 1 }
+
+  var ticks: List<Number> = [@rung(index)]
+  loop {
+    invariant ticks.size > 0 and at_most(ticks[0], data.low)
+    invariant every tick in ticks { tick.is_positive() }
+
+    index += 1
+    rung = @rung(index)
+    ticks.push(rung)
+    if rung.compare(data.high) >= least_margin { return ticks }
+  }
+}
+
+// Returns the ladders that could suit data that spans this many decades.
+fn ladders(decades: Int) -> List<Ladder> {
+  var all: List<Ladder> = [
+    Ladder { digits: [1, 2, 5], stride: 1, roundness_cost: 0.2 },
+    Ladder { digits: [1, 3], stride: 1, roundness_cost: 0.3 },
+    Ladder { digits: [1], stride: 1, roundness_cost: 0.0 },
+  ]
+
+  var power = 1
+  while power <= decades {
+    for multiple in [2, 3, 5, 10] {
+      all.push(Ladder { digits: [1], stride: multiple * power, roundness_cost: 0.1 })
+    }
+
+    power *= 10
+  }
+
+  all.filter(ladder => decades * ladder.digits.size <= max_intervals * ladder.stride)
+}
+
+pub fn proposals(data: Range) -> List<Proposal> {
+  require data.low.is_positive()
+  claim every proposal in result {
+    includes(proposal.ticks, data) and every tick in proposal.ticks { tick.is_positive() }
+  }
+
+  decades = data.high.magnitude() - data.low.magnitude()
+  var found = ladders(decades).map(ladder => Proposal {
+    ticks: ladder.rungs_around(data),
+    roundness_cost: ladder.roundness_cost,
+  })
+
+  if decades > 1 { return found }
+  for even in linear.proposals(data) {
+    if even.ticks.all(tick => tick.is_positive()) {
+      found.push(Proposal { ..even, roundness_cost: even.roundness_cost + even_values_cost })
+    }
+  }
+
+  found
+}
