@@ -1,0 +1,100 @@
+// Chooses an axis from the proposals, by weighing roundness, spacing and wasted room.
+import ./labels
+import ./legacy { Font, Width }
+import ./linear
+import ./logarithmic
+import ./number { Number }
+import ./scale { Proposal, Range, Scale, includes }
+
+const ideal_gap_pixels = 80.0
+const fewest_ideal_intervals = 2.0
+const most_ideal_intervals = 10.0
+const pixels_between_labels = 8.0
+
+// These are on the scale of the roundness costs, where a step of 2.5 costs 0.3 more than one of 1.
+const cost_of_doubled_gap = 0.5
+const cost_of_empty_axis = 2.0
+
+// Wasting more of the axis than this is worse than letting labels overlap.
+const tolerable_waste = 0.75
+
+// The data includes zero or a negative value, which have no place on a logarithmic axis.
+pub data NotPositive {}
+
+pub type Axis {
+  pub readonly ticks: List<Number>,
+  pub readonly labels: List<Text>,
+  pub readonly is_crowded: Bool,
+}
+  claim @labels.size == @ticks.size
+  claim every i in 0..@labels.size {
+    every j in 0..i { @labels[i] != @labels[j] }
+  }
+  claim every i in 0..@ticks.size { labels.says_exactly(@labels[i], @ticks[i]) }
+
+fn Axis.new(take ticks: List<Number>, is_crowded: Bool) -> Axis {
+  claim result.ticks == old ticks
+
+  written = labels.write(ticks)
+  if labels.has_repeat(written) { panic("different ticks get different labels") }
+  for i, tick in ticks {
+    if not labels.says_exactly(written[i], tick) { panic("a label is never rounded") }
+  }
+
+  Axis { ticks, labels: written, is_crowded }
+}
+
+type Rating { waste: F64, overlaps: Int, cost: F64 }
+
+// The lowest is the best.
+fn Rating.rank(self) -> (Bool, Int, F64) { (@waste > tolerable_waste, @overlaps, @cost) }
+
+// Counts the neighboring labels that are too close, when each is centered on its tick.
+fn count_overlaps(ticks: [Number], pixels: [F64]) -> Int {
+  widths = labels.write(ticks).map(label => F64(Font.label_width(label)))
+  var overlaps = 0
+  for i in 1..ticks.size {
+    needed = (widths[i - 1] + widths[i]) / 2.0 + pixels_between_labels
+    if pixels[i] - pixels[i - 1] < needed { overlaps += 1 }
+  }
+
+  overlaps
+}
+
+// Returns how many doublings or halvings the average gap between ticks is from the ideal one.
+fn spacing_error(pixels: [F64], length: F64) -> F64 {
+  ideal = length / (length / ideal_gap_pixels).clamp(fewest_ideal_intervals, most_ideal_intervals)
+  var total = 0.0
+  for i in 1..pixels.size { total += ((pixels[i] - pixels[i - 1]) / ideal).log2().abs() }
+  total / F64(pixels.size - 1)
+}
+
+fn rate(proposal: Proposal, scale: Scale, data: Range, width: Width) -> Rating {
+  ticks = proposal.ticks
+  ends = Range { low: ticks[0], high: ticks[ticks.size - 1] }
+  pixels = ticks.map(tick => scale.position(ends, tick) * F64(width))
+  waste = 1.0 - (scale.position(ends, data.high) - scale.position(ends, data.low))
+  cost = proposal.roundness_cost
+    + spacing_error(pixels, F64(width)) * cost_of_doubled_gap
+    + waste * cost_of_empty_axis
+  Rating { waste, overlaps: count_overlaps(ticks, pixels), cost }
+}
+
+pub fn choose(scale: Scale, data: Range, width: Width) -> Axis {
+  claim fails == (scale is :log and data.low.coefficient.value() <= 0)
+  claim if succeeds { includes(result.ticks, data) }
+  claim if succeeds and scale is :linear { linear.is_evenly_spaced(result.ticks) }
+  claim if succeeds and scale is :log {
+    every tick in result.ticks { tick.coefficient.value() > 0 }
+  }
+
+  proposals = match scale {
+    :linear => linear.proposals(data)
+    :log if data.low.is_positive() => logarithmic.proposals(data)
+    :log => fail NotPositive {}
+  }
+
+  ratings = proposals.map(proposal => rate(proposal, scale, data, width))
+  best = ratings.find_min_by(rating => rating.rank()) else panic("every range has a proposal")
+  Axis(proposals[best].ticks, ratings[best].overlaps > 0)
+}

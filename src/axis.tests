@@ -1,0 +1,64 @@
+// These tests measure labels with the real C code.
+import ./samples { Sample, range }
+
+fn chosen(scale: Scale, low: Str, high: Str, width: Width) -> Text {
+  choose(scale, range(low, high), width).labels.join(" ")
+}
+
+test "round steps are preferred, unless they waste too much room" {
+  expect chosen(:linear, "0", "97", 400) == "0 20 40 60 80 100"
+  expect chosen(:linear, "0", "101", 400) == "0 20 40 60 80 100 120"
+  expect chosen(:linear, "0", "125", 400) == "0 25 50 75 100 125"
+}
+
+test "a longer axis has more ticks, up to about ten" {
+  expect chosen(:linear, "0", "100", 160) == "0 50 100"
+  expect chosen(:linear, "0", "100", each(800, 2_147_483_647)) == "0 10 20 30 40 50 60 70 80 90 100"
+}
+
+test "the ranges that floats got wrong" {
+  expect chosen(:linear, "1", "1.5", 400) == "1.0 1.1 1.2 1.3 1.4 1.5"
+  expect chosen(:linear, "-1", "0", 400) == "-1.0 -0.8 -0.6 -0.4 -0.2 0.0"
+  expect chosen(:linear, "2000000", "2000002", 160) == "2000000 2000001 2000002"
+  expect chosen(:linear, "0", "0.30000000000000004", 240) == "0.0 0.1 0.2 0.3 0.4"
+  expect chosen(:linear, "-1.7e308", "1.7e308", 320) == "-2e308 -1e308 0 1e308 2e308"
+}
+
+test "wide labels get fewer ticks" {
+  expect chosen(:linear, "0", "4", 320) == "0 1 2 3 4"
+  expect chosen(:linear, "20000000000000000", "20000000000000004", 320)
+    == "20000000000000000 20000000000000002 20000000000000004"
+}
+
+test "an axis with no room still includes the data, and says that it's crowded" {
+  cramped = choose(:linear, range("1000", "2000"), 10)
+  expect cramped.labels == ["1000", "2000"] and cramped.is_crowded
+  expect not choose(:linear, range("1000", "2000"), 40).is_crowded
+}
+
+test "the data isn't squeezed to make room for labels" {
+  expect chosen(:log, "1.000000001", "1.000000002", 30) == "1.000000001 1.000000002"
+}
+
+test "logarithmic axes" {
+  expect chosen(:log, "1", "90000", 400) == "1 10 100 1000 10000 100000"
+  expect chosen(:log, "2", "90", 400) == "2 5 10 20 50 100"
+  expect chosen(:log, "41", "47", 400) == "41 42 43 44 45 46 47"
+  expect chosen(:log, "1e-9", "1e9", 480) == "1e-9 1e-6 1e-3 1 1e3 1e6 1e9"
+}
+
+test "a logarithmic axis is refused for zero or a negative value" {
+  expect choose(
+    :log,
+    range(each("0", "-0", "-1e-300", "-5"), each("0", "10")),
+    400,
+  ) fails NotPositive {}
+}
+
+test "any other data gets an axis" (scale: Scale, sample: Sample, width: Width) {
+  data = sample.range()
+  if scale is :log and not data.low.is_positive() { return }
+  ticks = choose(scale, data, width).ticks
+  expect 2 <= ticks.size <= 20
+  for i in 1..ticks.size { expect ticks[i - 1].compare(ticks[i]) < 0 }
+}
