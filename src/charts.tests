@@ -1,0 +1,44 @@
+import ./samples { range }
+
+fn mistake_in(row: Str) -> Mistake? {
+  read("name,scale,min,max,width\n{row}").bad_rows.first()?.mistake
+}
+
+test "columns are found by name, and the width is optional" {
+  saved = read("Max, Min, Owner, Name, Scale\r\n2.50, 1e-3, ann,\"a, b\", LOG\r\n")
+  expect saved.bad_rows.is_empty()
+  expect saved.charts == [
+    Chart {
+      name: "a, b",
+      scale: :log,
+      data: range("0.001", "2.5"),
+      floats: (0.001, 2.5),
+      width: 400,
+    },
+  ]
+}
+
+test "a wrong value is a mistake" {
+  expect mistake_in("a,pie,0,1,") == :bad_scale
+  expect mistake_in("a,log,{each("", "nan", "-inf", "1e-400", "-2e308")},1,") == :bad_min
+  expect mistake_in("a,log,1,{each("ten", "1e309", "1e999999999")},") == :bad_max
+  expect mistake_in("a,linear,1.00000000000000000001,1,") == :reversed
+  expect mistake_in("a,linear,0,1,{each("0", "-4", "1.5", "2147483648")}") == :bad_width
+}
+
+test "the extremes of a double are allowed" {
+  expect mistake_in("a,linear,-1.7976931348623157e308,5e-324,2147483647") is none
+  expect mistake_in("a,linear,-0,0e999,1") is none
+}
+
+test "the rows after a bad one are still read" {
+  saved = read("name,scale,min,max\n\na,log,2,1\nb,log,1,2\n")
+  expect saved.bad_rows == [BadRow { line: 3, mistake: :reversed }]
+  expect saved.charts.map(chart => chart.name) == ["b"]
+}
+
+test "text that isn't a table of charts is a failure" {
+  expect read("name,scale,min\n") fails MissingColumn { name: "max" }
+  expect read("") fails MissingColumn { name: "name" }
+  expect read("name,scale,min,max\na,log,1\n") fails csv.ParseError { line: 2, .. }
+}
