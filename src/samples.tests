@@ -1,4 +1,5 @@
-// Helpers for writing numbers and ranges in tests.
+// Helpers for writing numbers, ranges and charts in tests.
+import ./charts { Chart }
 import ./number { Number }
 import ./scale { Range }
 
@@ -18,4 +19,10 @@ pub fn Sample.range(self) -> Range {
   }
 
   if a.compare(b) <= 0 { Range { low: a, high: b } } else { Range { low: b, high: a } }
+}
+
+// Reads a row such as "linear,0,97,400".
+pub fn chart(row: Str) -> Chart {
+  saved = charts.read("name,scale,min,max,width\nsample,{row}") catch _ { panic("a sample is CSV") }
+  saved.charts[0]
 }

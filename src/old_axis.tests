@@ -1,0 +1,32 @@
+import ./samples { chart }
+
+fn faults_of(row: Str) -> Text {
+  drawn = OldAxis.of(chart(row)) else return "none drawn"
+  drawn.faults(chart(row)).map(fault => fault.name).join(" ")
+}
+
+test faults_of {
+  "linear,0,97,400"            => ""
+  "log,3,900,400"              => ""
+  "linear,2000000,2000002,160" => "repeated_labels wrong_label"
+  "linear,0,0.0000005,400"     => "repeated_labels wrong_label"
+  "linear,1234500,1234515,240" => "repeated_labels wrong_label"
+  "linear,-1,0,800"            => "negative_zero"
+  "linear,-0,5,400"            => "negative_zero"
+  "linear,1,1.5,400"           => "off_top"
+  "log,1,90000,100"            => "off_top"
+  "log,0,1000,400"             => "off_bottom"
+}
+
+test "an error of less than half a pixel isn't a fault" {
+  expect faults_of("linear,0,0.8,800") == ""
+  expect faults_of("linear,0,1.00000000000000000001,400") == ""
+}
+
+test "floats can fail to make a scale at all" {
+  expect faults_of("linear,-1.7e308,1.7e308,400") == "none drawn"
+  expect faults_of("linear,1e20,100000000000000000001,400") == "none drawn"
+  expect faults_of("log,5e-324,1,400") == "none drawn"
+  expect faults_of("log,1e307,1.7e308,400") == "none drawn"
+  expect faults_of("log,-5,-1,400") == "none drawn"
+}
