@@ -4,10 +4,10 @@
 import cli
 import csv
 import io
-import printf
 import system
-import ./axis
+import ./changes { Change }
 import ./charts
+import ./report
 
 const exit_refused: u8 = 1
 const exit_bad_input: u8 = 2
@@ -34,6 +34,22 @@ fn read_charts(file: cli.FileOrDash?) -> charts.Saved {
   }
 }
 
+// Returns how each chart changes.
+fn print_report(saved: charts.Saved) -> List<Change> {
+  var found = List<Change>()
+  io.with_stdout(add => {
+    for chart in saved.charts {
+      comparison = changes.compare(chart)
+      found.push(comparison.change)
+      add(report.headline(chart, comparison))
+    }
+
+    add(report.summary(found, saved.bad_rows.size))
+  })
+
+  found
+}
+
 fn main() -> u8 {
   options = cli.read<Options>("ticks") catch e { return cli.report(e) }
   saved = read_charts(options.file) catch e {
@@ -42,27 +58,10 @@ fn main() -> u8 {
 
   for row in saved.bad_rows { Log.line("ticks: line {row.line}: {row.mistake.message}") }
 
-  var is_any_refused = false
-  io.with_stdout(
-    add => for chart in saved.charts {
-      name = printf.replace_control_chars(chart.name)
-      chosen = axis.choose(chart.scale, chart.data, chart.width) catch _ {
-        is_any_refused = true
-        add("{name}: refused\n")
-        continue
-      }
-
-      add("{name}: {chosen.labels.join(" ")}\n")
-    }
-  ) catch e {
+  found = print_report(saved) catch e {
     return io.report(exit_lost_output, "ticks: the output is incomplete: {e}")
   }
 
-  if not saved.bad_rows.is_empty() {
-    exit_bad_input
-  } else if is_any_refused {
-    exit_refused
-  } else {
-    0
-  }
+  if not saved.bad_rows.is_empty() { return exit_bad_input }
+  if found.has(:refused) { exit_refused } else { 0 }
 }

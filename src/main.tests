@@ -10,7 +10,10 @@ fn with_tool(scene: fn()) {
 test "charts come from a file or standard input" with scenarios {
   with_tool(() => {
     from_file = run_command("in.csv")
-    expect from_file == CommandResult { stdout: "cpu: 0 20 40 60 80 100\n" }
+    expect from_file == CommandResult {
+      stdout: "cpu: same (nothing changes)\n0 of 1 chart would look different\n",
+    }
+
     expect run_command("", input: "{header}cpu,linear,0,97,400\n") == from_file
     expect run_command("-", input: "{header}cpu,linear,0,97,400\n") == from_file
   })
@@ -18,8 +21,11 @@ test "charts come from a file or standard input" with scenarios {
 
 test "a refused axis exits with 1" with scenarios {
   with_tool(() => {
-    expect run_command("", input: "{header}queue,log,0,10,\n")
-      == CommandResult { exit_code: 1, stdout: "queue: refused\n" }
+    expect run_command("", input: "{header}queue,log,0,10,\n") == CommandResult {
+      exit_code: 1,
+      stdout: "queue: refused (a logarithmic axis can't show zero or a negative value)\n"
+        + "1 of 1 chart would look different: 1 refused\n",
+    }
   })
 }
 
@@ -28,6 +34,7 @@ test "a bad row exits with 2, after the others are reported" with scenarios {
     result = run_command("", input: "{header}a,log,2,1,\nqueue,log,0,10,\n")
     expect result.exit_code == 2 and result.stderr == "ticks: line 2: min is above max\n"
     expect result.stdout.starts_with("queue: refused")
+    expect result.stdout.ends_with("1 refused; 1 row couldn't be read\n")
   })
 }
 

@@ -19,7 +19,7 @@ expect_text() {
 }
 
 printf 'name,scale,min,max\ncpu,linear,0,97\n' > in
-printf 'cpu: 0 20 40 60 80 100\n' > expected
+printf 'cpu: same (nothing changes)\n0 of 1 chart would look different\n' > expected
 expect_exit 0 "$PROGRAM" in
 diff expected out
 

@@ -1,0 +1,24 @@
+import ./samples { chart }
+
+fn change_of(row: Str) -> Change { compare(chart(row)).change }
+
+test change_of {
+  "linear,0,97,400"            => :same
+  "linear,0,0.8,800"           => :same
+  "log,1,90000,400"            => :same
+  "linear,0,5000000,400"       => :relabeled
+  "log,1,100,480"              => :respaced
+  "linear,0,125,400"           => :rescaled
+  "linear,1,1.5,400"           => :fixed
+  "linear,-1,0,800"            => :fixed
+  "linear,2000000,2000002,160" => :fixed
+  "linear,-1e308,1e308,400"    => :fixed
+  "log,0,1000,400"             => :refused
+  "log,-2,-1,400"              => :refused
+}
+
+test "a refused chart still has its old axis" {
+  comparison = compare(chart("log,0,1000,400"))
+  expect comparison.before is not none and comparison.after is none
+  expect comparison.faults == [:off_bottom]
+}

@@ -1,0 +1,36 @@
+// Words the report.
+import printf
+import ./changes { Change, Comparison }
+import ./charts { Chart }
+
+// One line that says how a chart changes.
+pub fn headline(chart: Chart, comparison: Comparison) -> Text {
+  change = comparison.change
+  reason: Text = if change is :fixed {
+    comparison.faults.map(fault => fault.description).join(", ")
+  } else {
+    change.description
+  }
+
+  is_crowded = comparison.after is some(axis) and axis.is_crowded
+  warning = if is_crowded { "; the new labels are crowded" } else { "" }
+  "{printf.replace_control_chars(chart.name)}: {change.name} ({reason}{warning})\n"
+}
+
+pub fn summary(changes: [Change], bad_rows: Size) -> Text {
+  different = changes.count(change => change is not :same)
+  var text = "{different} of {changes.size.with_noun("chart", "charts")} would look different"
+
+  var counts = List<Text>()
+  for kind in Change.all {
+    count = changes.count(change => change == kind)
+    if count > 0 and kind is not :same { counts.push("{count} {kind.name}") }
+  }
+
+  if not counts.is_empty() { text.add(": {counts.join(", ")}") }
+  if bad_rows > 0 {
+    text.add("; {bad_rows.with_noun("row", "rows")} couldn't be read")
+  }
+
+  text + "\n"
+}

@@ -1,0 +1,25 @@
+import ./changes
+import ./samples { chart }
+
+fn headline_of(row: Str) -> Text { headline(chart(row), changes.compare(chart(row))) }
+
+test "a headline names the faults that are fixed" {
+  expect headline_of("linear,2000000,2000002,160")
+    == "sample: fixed (repeated labels, label doesn't match its tick)\n"
+}
+
+test "a headline warns of crowded labels" {
+  expect headline_of("linear,0,1,5").ends_with("; the new labels are crowded)\n")
+}
+
+test "a name can't add lines to the report" {
+  odd = Chart { ..chart("linear,0,97,400"), name: "a\nb\u{1b}" }
+  expect headline(odd, changes.compare(odd)) == "a\u{fffd}b\u{fffd}: same (nothing changes)\n"
+}
+
+test "the summary counts each kind of change" {
+  expect summary([], 0) == "0 of 0 charts would look different\n"
+  expect summary([:same], 1) == "0 of 1 chart would look different; 1 row couldn't be read\n"
+  expect summary([:rescaled, :same, :fixed, :rescaled], 0)
+    == "3 of 4 charts would look different: 1 fixed, 2 rescaled\n"
+}
