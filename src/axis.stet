@@ -71,7 +71,7 @@ fn spacing_error(pixels: [F64], length: F64) -> F64 {
 
 fn rate(proposal: Proposal, scale: Scale, data: Range, width: Width) -> Rating {
   ticks = proposal.ticks
-  ends = Range { low: ticks[0], high: ticks[ticks.size - 1] }
+  ends = Range.of_ticks(ticks)
   pixels = ticks.map(tick => scale.position(ends, tick) * F64(width))
   waste = 1.0 - (scale.position(ends, data.high) - scale.position(ends, data.low))
   cost = proposal.roundness_cost

@@ -15,7 +15,11 @@ const exit_lost_output: u8 = 3
 
 // Compares the old and new axes of saved charts. FILE, or standard input, is CSV with the columns
 // name, scale (linear or log), min, max and, optionally, width (in pixels).
-data Options { file: cli.FileOrDash? }
+data Options {
+  file: cli.FileOrDash?,
+  changed: Bool,  // leave out the charts that would look the same
+  brief: Bool,    // print one line for each chart, with no drawings
+}
 
 Options is cli.Cli { file as "FILE" }
 
@@ -35,13 +39,15 @@ fn read_charts(file: cli.FileOrDash?) -> charts.Saved {
 }
 
 // Returns how each chart changes.
-fn print_report(saved: charts.Saved) -> List<Change> {
+fn print_report(saved: charts.Saved, options: Options) -> List<Change> {
   var found = List<Change>()
   io.with_stdout(add => {
     for chart in saved.charts {
       comparison = changes.compare(chart)
       found.push(comparison.change)
+      if options.changed and comparison.change is :same { continue }
       add(report.headline(chart, comparison))
+      if not options.brief { add(report.details(chart, comparison)) }
     }
 
     add(report.summary(found, saved.bad_rows.size))
@@ -58,7 +64,7 @@ fn main() -> u8 {
 
   for row in saved.bad_rows { Log.line("ticks: line {row.line}: {row.mistake.message}") }
 
-  found = print_report(saved) catch e {
+  found = print_report(saved, options) catch e {
     return io.report(exit_lost_output, "ticks: the output is incomplete: {e}")
   }
 

@@ -9,19 +9,38 @@ fn with_tool(scene: fn()) {
 
 test "charts come from a file or standard input" with scenarios {
   with_tool(() => {
-    from_file = run_command("in.csv")
+    from_file = run_command("--brief in.csv")
     expect from_file == CommandResult {
       stdout: "cpu: same (nothing changes)\n0 of 1 chart would look different\n",
     }
 
-    expect run_command("", input: "{header}cpu,linear,0,97,400\n") == from_file
-    expect run_command("-", input: "{header}cpu,linear,0,97,400\n") == from_file
+    expect run_command("--brief", input: "{header}cpu,linear,0,97,400\n") == from_file
+    expect run_command("--brief -", input: "{header}cpu,linear,0,97,400\n") == from_file
+  })
+}
+
+test "--changed leaves out the charts that stay the same, but counts them" with scenarios {
+  with_tool(() => {
+    input = "{header}cpu,linear,0,97,400\nload,linear,1,1.5,400\n"
+    expect run_command("--changed", input: input).stdout == """
+      load: fixed (data runs off the top)
+        data    1 to 1.5, linear, 400 px
+        old     #############################################################>>
+                +--------------+--------------+--------------+--------------+
+               1.0            1.1            1.2            1.3            1.4
+        new     #############################################################
+                +-----------+-----------+-----------+-----------+-----------+
+               1.0         1.1         1.2         1.3         1.4         1.5
+
+      1 of 2 charts would look different: 1 fixed
+
+      """
   })
 }
 
 test "a refused axis exits with 1" with scenarios {
   with_tool(() => {
-    expect run_command("", input: "{header}queue,log,0,10,\n") == CommandResult {
+    expect run_command("--brief", input: "{header}queue,log,0,10,\n") == CommandResult {
       exit_code: 1,
       stdout: "queue: refused (a logarithmic axis can't show zero or a negative value)\n"
         + "1 of 1 chart would look different: 1 refused\n",

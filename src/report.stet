@@ -2,6 +2,8 @@
 import printf
 import ./changes { Change, Comparison }
 import ./charts { Chart }
+import ./drawing
+import ./labels
 
 // One line that says how a chart changes.
 pub fn headline(chart: Chart, comparison: Comparison) -> Text {
@@ -15,6 +17,25 @@ pub fn headline(chart: Chart, comparison: Comparison) -> Text {
   is_crowded = comparison.after is some(axis) and axis.is_crowded
   warning = if is_crowded { "; the new labels are crowded" } else { "" }
   "{printf.replace_control_chars(chart.name)}: {change.name} ({reason}{warning})\n"
+}
+
+// The chart's data, and both of its axes.
+pub fn details(chart: Chart, comparison: Comparison) -> Text {
+  (scale, data) = (chart.scale, chart.data)
+  ends = labels.write([data.low, data.high]).join(" to ")
+  before: Text = if comparison.before is some(axis) {
+    drawing.draw("old", scale, data, axis.ticks, axis.labels, comparison.faults)
+  } else {
+    "  old     no usable axis\n"
+  }
+
+  after: Text = if comparison.after is some(axis) {
+    drawing.draw("new", scale, data, axis.ticks, axis.labels)
+  } else {
+    "  new     refused\n"
+  }
+
+  "  data    {ends}, {scale.title}, {chart.width} px\n{before}{after}\n"
 }
 
 pub fn summary(changes: [Change], bad_rows: Size) -> Text {

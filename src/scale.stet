@@ -8,6 +8,11 @@ pub table Scale | title: Str {
 
 pub data Range { low: Number, high: Number } where low.compare(high) <= 0
 
+// The range from the first of these ticks to the last.
+pub fn Range.of_ticks(ticks: [Number]) -> Range {
+  Range { low: ticks[0], high: ticks[ticks.size - 1] }
+}
+
 pub fn Range.is_flat(self) -> Bool { @low.compare(@high) == 0 }
 
 pub fn Range.span(self) -> Number { @high.minus(@low) }

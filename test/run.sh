@@ -20,7 +20,7 @@ expect_text() {
 
 printf 'name,scale,min,max\ncpu,linear,0,97\n' > in
 printf 'cpu: same (nothing changes)\n0 of 1 chart would look different\n' > expected
-expect_exit 0 "$PROGRAM" in
+expect_exit 0 "$PROGRAM" --brief in
 diff expected out
 
 expect_exit 2 "$PROGRAM" missing
