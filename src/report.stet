@@ -39,13 +39,13 @@ pub fn details(chart: Chart, comparison: Comparison) -> Text {
 }
 
 pub fn summary(changes: [Change], bad_rows: Size) -> Text {
-  different = changes.count(change => change is not :same)
+  different = changes.count(change => change is not :same).with_commas()
   var text = "{different} of {changes.size.with_noun("chart", "charts")} would look different"
 
   var counts = List<Text>()
   for kind in Change.all {
     count = changes.count(change => change == kind)
-    if count > 0 and kind is not :same { counts.push("{count} {kind.name}") }
+    if count > 0 and kind is not :same { counts.push("{count.with_commas()} {kind.name}") }
   }
 
   if not counts.is_empty() { text.add(": {counts.join(", ")}") }

@@ -19,6 +19,8 @@ test "a name can't add lines to the report" {
 
 test "the summary counts each kind of change" {
   expect summary([], 0) == "0 of 0 charts would look different\n"
+  expect summary(List.filled(1000, Change.fixed), 0)
+    == "1,000 of 1,000 charts would look different: 1,000 fixed\n"
   expect summary([:same], 1) == "0 of 1 chart would look different; 1 row couldn't be read\n"
   expect summary([:rescaled, :same, :fixed, :rescaled], 0)
     == "3 of 4 charts would look different: 1 fixed, 2 rescaled\n"

@@ -28,3 +28,14 @@ expect_text err 'no such file or folder'
 
 expect_exit 0 "$PROGRAM" --help
 expect_text out usage
+
+printf 'name,scale,min,max\nqueue,log,0,10\n' > refused
+expect_exit 1 "$PROGRAM" < refused
+expect_text out 'new     refused'
+
+# Ends that differ only in their 50,000th decimal place still get different labels.
+zeros=$(printf '%049999d' 0)
+printf 'name,scale,min,max\nlong,linear,1,1.%s1\n' "$zeros" > long
+expect_exit 0 "$PROGRAM" long
+expect_text out " 1.${zeros}0"
+test "$(grep -cF " 1.${zeros}1" out)" = 2  # It's in the data's line, and is the last label.
