@@ -51,10 +51,10 @@ fn Rating.rank(self) -> (Bool, Int, F64) { (@waste > tolerable_waste, @overlaps,
 
 // Counts the neighboring labels that are too close, when each is centered on its tick.
 fn count_overlaps(ticks: [Number], pixels: [F64]) -> Int {
-  widths = labels.write(ticks).map(label => F64(Font.label_width(label)))
+  widths = Font.label_widths(labels.write(ticks))
   var overlaps = 0
   for i in 1..ticks.size {
-    needed = (widths[i - 1] + widths[i]) / 2.0 + pixels_between_labels
+    needed = F64(widths[i - 1] + widths[i]) / 2.0 + pixels_between_labels
     if pixels[i] - pixels[i - 1] < needed { overlaps += 1 }
   }
 

@@ -13,8 +13,12 @@ static FloatTickList list_of(const axis_tick *ticks, int count) {
   return list;
 }
 
-static int64_t legacy_label_width(Text label) {
-  return (int64_t)axis_label_width(label.data, label.size);
+static IntList legacy_label_widths(TextList labels) {
+  IntList widths = {0};
+  for (size_t i = 0; i < labels.size; i++) {
+    stet_push(&widths, (int64_t)axis_label_width(labels.data[i].data, labels.data[i].size));
+  }
+  return widths;
 }
 
 static FloatTickList legacy_linear(double min, double max, int64_t width) {

@@ -7,7 +7,7 @@ pub data FloatTick { value: F64, label: Text }
 
 // The part that's kept.
 pub port Font {
-  label_width(label: Str) readonly -> Size
+  label_widths(labels: [Text]) readonly -> List<Size>
 }
 
 // The part that's replaced, which is only called to show what a chart looks like today.

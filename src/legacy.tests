@@ -3,9 +3,7 @@
 fn labels(ticks: [FloatTick]) -> Text { ticks.map(tick => tick.label).join(" ") }
 
 test "a label is as wide as its glyphs" {
-  expect Font.label_width("") == 0
-  expect Font.label_width("200") == 18
-  expect Font.label_width("-1.5e+06") == 43
+  expect Font.label_widths(["", "200", "-1.5e+06"]) == [0, 18, 43]
 }
 
 test "ordinary ranges get round ticks" {
