@@ -32,11 +32,15 @@ fn multiples_around(data: Range, step: Number) -> List<Number> {
     (first, last) = (last.sub_int(1), first.add_int(1))
   }
 
+  // A step is positive, so moving an end outward keeps the data inside.
   prove step.lined_up(data.low.exponent) > 0 and step.lined_up(data.high.exponent) > 0
   prove first.value() * step.lined_up(data.low.exponent) <= data.low.lined_up(step.exponent)
   prove last.value() * step.lined_up(data.high.exponent) >= data.high.lined_up(step.exponent)
+
   intervals = last.sub(first).to_int() else panic("a step is near the size of the data")
   ticks = List.filled_by(intervals + 1, i => step.times(first.add_int(i)))
+
+  // The first and last ticks are those multiples of the step.
   prove ticks[0].lined_up(data.low.exponent) == first.value() * step.lined_up(data.low.exponent)
   prove ticks[intervals].lined_up(data.high.exponent)
     == last.value() * step.lined_up(data.high.exponent)

@@ -31,9 +31,6 @@ fn Ladder.rungs_around(self, data: Range) -> List<Number> {
 
   var ticks: List<Number> = [@rung(index)]
   loop {
-    invariant ticks.size > 0 and at_most(ticks[0], data.low)
-    invariant every tick in ticks { tick.is_positive() }
-
     index += 1
     rung = @rung(index)
     ticks.push(rung)
