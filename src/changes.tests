@@ -1,4 +1,4 @@
-import ./samples { chart }
+import ./samples { chart, exact }
 
 fn change_of(row: Str) -> Change { compare(chart(row)).change }
 
@@ -21,4 +21,16 @@ test "a refused chart still has its old axis" {
   comparison = compare(chart("log,0,1000,400"))
   expect comparison.before is not none and comparison.after is none
   expect comparison.faults == [:off_bottom]
+}
+
+test "as many ticks between the same ends can still be in other places" {
+  comparison = compare(chart("linear,0,100,160"))
+  (some(before), some(after)) = (comparison.before, comparison.after) else panic("both are drawn")
+  moved = OldAxis {
+    ..before,
+    ticks: [exact("0"), exact("40"), exact("100")],
+    labels: ["0", "40", "100"],
+  }
+
+  expect after.labels == ["0", "50", "100"] and difference(moved, after) == :respaced
 }

@@ -8,6 +8,7 @@ pub data FloatTick { value: F64, label: Text }
 // The part that's kept.
 pub port Font {
   label_widths(labels: [Text]) readonly -> List<Size>
+    guarded claim result.size == labels.size
 }
 
 // The part that's replaced, which is only called to show what a chart looks like today.

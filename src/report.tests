@@ -25,3 +25,9 @@ test "the summary counts each kind of change" {
   expect summary([:rescaled, :same, :fixed, :rescaled], 0)
     == "3 of 4 charts would look different: 1 fixed, 2 rescaled\n"
 }
+
+test "an axis that can't be drawn gets a word in its place" {
+  negative = chart("log,-2,-1,400")
+  expect details(negative, changes.compare(negative))
+    == "  data    -2 to -1, logarithmic, 400 px\n  old     no usable axis\n  new     refused\n\n"
+}

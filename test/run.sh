@@ -39,3 +39,5 @@ printf 'name,scale,min,max\nlong,linear,1,1.%s1\n' "$zeros" > long
 expect_exit 0 "$PROGRAM" long
 expect_text out " 1.${zeros}0"
 test "$(grep -cF " 1.${zeros}1" out)" = 2  # It's in the data's line, and is the last label.
+
+expect_exit 2 "$PROGRAM" --unknown
