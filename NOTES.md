@@ -11,3 +11,16 @@
 4. A logarithmic axis is refused when my data includes zero or a negative value, and nothing else is refused.
 5. A label says exactly where its tick is, and is never a negative zero.
 6. A chart is only reported as the same if it would look the same.
+
+## Other rules
+- A linear step is 1, 2, 2.5 or 5 times a power of ten, and every tick is a multiple of it, so an axis that crosses zero has a tick there.
+- Logarithmic ticks are 1-2-5 or 1-3 in each decade, each decade, or every few decades. Data within a decade or so may get evenly spaced values instead.
+- The ideal gap between ticks is 80 pixels, but the ideal is never fewer than 2 intervals or more than 10.
+- Labels keep 8 pixels apart, unless every axis that allows that would leave more than three quarters of its length unused. Then the axis with the fewest overlaps is used, and the report says that it's crowded.
+- If min equals max, the axis goes past that value on both sides. On a linear axis it goes by one in the last digit, as in 5.36, 5.37, 5.38.
+- An axis is written in scientific notation when that shortens its longest label by five characters or more.
+- An old axis isn't at fault for a misplaced label or an overhang of less than half a pixel.
+- A drawing is the same length whatever the chart's width, so its labels may take several lines where the real ones fit on one.
+- A row with a wrong value, or with min above max, is named on standard error, and the other rows are still compared. Malformed CSV stops the run before any report.
+- Column names and scales may be in either case, spaces around a cell are dropped, and other columns are ignored.
+- Control characters in a chart's name are shown as U+FFFD.
