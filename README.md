@@ -35,7 +35,7 @@ Each chart gets the first of these that applies:
 | relabeled | The same ticks are written differently, as in 1000000 for 1e+06. |
 | same | Nothing changes. |
 
-It exits with 0, with 1 if an axis was refused, or with 2 if a row or the input couldn't be read. It compares about 12,000 charts a second.
+It exits with 0, with 1 if an axis was refused, with 2 if a row or the input couldn't be read, or with 3 if the report couldn't be written. It compares about 12,000 charts a second.
 
 ## What's proved
 These hold for every axis that's chosen, whatever widths the C module reports:
