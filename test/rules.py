@@ -3,10 +3,12 @@
 
 The arithmetic is Python's own exact fractions, so it shares nothing with the program.
 """
+import math
 import os
 import random
+import re
 import subprocess
-from collections import Counter
+from collections import Counter, namedtuple
 from decimal import Decimal, getcontext
 from fractions import Fraction
 
@@ -16,6 +18,12 @@ rng = random.Random(1)
 EXTREMES = ["-1.7976931348623157e308", "-1", "-5e-324", "-0", "0", "5e-324", "1e-320", "0.1",
             "0.30000000000000004", "1", "1." + "0" * 400 + "1", "1e22", "1.7976931348623157e308"]
 WIDTHS = [1, 30, 100, 240, 400, 800, 5000, 2**31 - 1]
+
+# A drawing's rule is 60 columns long and starts at column 10. No label starts before column 2.
+RULE, MARGIN, FIRST_COLUMN = 60, 10, 2
+
+Chart = namedtuple("Chart", "scale low high width")
+Label = namedtuple("Label", "text start")
 
 
 def random_number(exponent):
@@ -35,15 +43,61 @@ def random_range():
     return [str(value) for value in sorted([first, second])]
 
 
-def labels_of(drawing):
-    """Returns the labels below a bar and a rule, in order of their values."""
-    return sorted(" ".join(drawing[2:]).split(), key=Fraction)
+def ln(ratio):
+    if Fraction(1, 2) < ratio < 2:
+        return math.log1p(ratio - 1)
+    return math.log(ratio.numerator) - math.log(ratio.denominator)
 
 
-def check(scale, low, high, lines):
+def position(scale, ticks, value):
+    """Returns where a value is, from 0 at the first tick to 1 at the last.
+
+    It's exact on a linear axis. A logarithmic one that's too short for floats is as good as linear.
+    """
+    first, last = ticks[0], ticks[-1]
+    if scale == "linear" or (last - first) * 10**30 < first:
+        return (value - first) / (last - first)
+    return ln(value / first) / ln(last / first) if value > 0 else -math.inf
+
+
+def labels_in(drawing):
+    """Returns the labels below a bar and a rule, a line at a time."""
+    return [Label(word[0], word.start()) for line in drawing[2:] for word in re.finditer(r"\S+", line)]
+
+
+def columns_for(scale, ticks, value):
+    """Returns the column that's nearest to a value, or both if it's halfway between two."""
+    exact = float(min(max(position(scale, ticks, value), 0), 1) * RULE)
+    return {MARGIN + round(exact - 0.001), MARGIN + round(exact + 0.001)}
+
+
+def check_drawing(drawing, chart, ticks, labels):
+    """Checks that the bar and the marks are at their values, and each label is under its own mark."""
+    bar, rule = drawing[:2]
+    assert bar.index("#") in columns_for(chart.scale, ticks, chart.low)
+    assert bar.rindex("#") in columns_for(chart.scale, ticks, chart.high)
+
+    marks = {column for column, glyph in enumerate(rule) if glyph == "+"}
+    unlabeled, drawn = set(marks), labels_in(drawing)
+    for tick, text in zip(ticks, labels):
+        own_marks = columns_for(chart.scale, ticks, tick) & marks
+        starts = {max(mark - len(text) // 2, FIRST_COLUMN) for mark in own_marks}
+
+        # Where several labels start in one column, the earlier tick's is on the higher line.
+        label = next((label for label in drawn if label.start in starts and label.text == text), None)
+        assert label, f"{text} isn't under its tick"
+        assert label == next(other for other in drawn if other.start == label.start)
+        drawn.remove(label)
+        unlabeled -= own_marks
+    assert not drawn and not unlabeled
+
+
+def check(chart, lines):
+    scale, low, high, _ = chart
     change = lines[0].split()[1]
     split = next(i for i, line in enumerate(lines) if line.startswith("  new"))
-    old, new = labels_of(lines[2:split]), labels_of(lines[split:])
+    old, new = (sorted((label.text for label in labels_in(drawing)), key=Fraction)
+                for drawing in [lines[2:split], lines[split:]])
     assert (change == "refused") == (scale == "log" and low <= 0)
     if change == "refused":
         assert not new
@@ -57,6 +111,7 @@ def check(scale, low, high, lines):
         assert len({b - a for a, b in zip(ticks, ticks[1:])}) == 1
     else:
         assert ticks[0] > 0
+    check_drawing(lines[split:], chart, ticks, new)
 
     was = [Fraction(label) for label in old]
     has_negative_zero = any(label.startswith("-") and Fraction(label) == 0 for label in old)
@@ -80,9 +135,9 @@ assert (run.returncode, run.stderr) == (1, ""), run.stderr
 assert len(blocks) == len(charts)
 
 counts = Counter()
-for (scale, low, high, _), block in zip(charts, blocks):
+for (scale, low, high, width), block in zip(charts, blocks):
     try:
-        counts[check(scale, Fraction(low), Fraction(high), block.split("\n"))] += 1
+        counts[check(Chart(scale, Fraction(low), Fraction(high), width), block.split("\n"))] += 1
     except AssertionError:
         print(block)
         raise
