@@ -52,7 +52,7 @@ pub fn Number.is_positive(self) -> Bool {
 // The power of ten of the first digit: 2 for 350, and -2 for 0.035.
 pub fn Number.magnitude(self) -> Int { @exponent + @coefficient.magnitude.decimal().size - 1 }
 
-fn Number.line_up(self, exponent: Int) -> Integer {
+pub fn Number.line_up(self, exponent: Int) -> Integer {
   claim result.value() == @lined_up(exponent)
 
   if @exponent <= exponent { return @coefficient }

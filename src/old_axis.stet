@@ -3,10 +3,7 @@ import ./charts { Chart }
 import ./labels
 import ./legacy { FloatTicks }
 import ./number { Number }
-import ./scale { Range }
-
-// An error smaller than this doesn't show on the chart.
-const visible_pixels = 0.5
+import ./scale { Range, log10 }
 
 pub data OldAxis { ticks: List<Number>, labels: List<Text>, ends: Range }
 
@@ -40,13 +37,25 @@ pub fn OldAxis.printed_values(self) -> List<Number> {
   @labels.map(label => Number.read(label) else panic("C prints a finite float as a number"))
 }
 
-fn OldAxis.pixel(self, chart: Chart, value: Number) -> F64 {
-  chart.scale.position(@ends, value) * F64(chart.width)
+// Whether one value is drawn at least half a pixel above another. A smaller error doesn't show on
+// the chart. Nothing here divides, so a distance of exactly half a pixel isn't rounded away.
+fn OldAxis.is_visibly_above(self, chart: Chart, upper: Number, lower: Number) -> Bool {
+  (low, high) = (@ends.low, @ends.high)
+  half_pixels = 2 * chart.width
+  if chart.scale is :log {
+    return (log10(upper) - log10(lower)) * F64(half_pixels) >= log10(high) - log10(low)
+  }
+
+  exponent = min(min(upper.exponent, lower.exponent), min(low.exponent, high.exponent))
+  distance = upper.line_up(exponent).sub(lower.line_up(exponent))
+  length = high.line_up(exponent).sub(low.line_up(exponent))
+  distance.mul_int(half_pixels).compare(length) >= 0
 }
 
 fn OldAxis.has_wrong_label(self, chart: Chart) -> Bool {
   for i, printed in @printed_values() {
-    if (@pixel(chart, printed) - @pixel(chart, @ticks[i])).abs() >= visible_pixels { return true }
+    if @is_visibly_above(chart, printed, @ticks[i]) { return true }
+    if @is_visibly_above(chart, @ticks[i], printed) { return true }
   }
 
   false
@@ -57,7 +66,7 @@ pub fn OldAxis.faults(self, chart: Chart) -> List<Fault> {
   if labels.has_repeat(@labels) { faults.push(:repeated_labels) }
   if @labels.any(label => labels.is_negative_zero(label)) { faults.push(:negative_zero) }
   if @has_wrong_label(chart) { faults.push(:wrong_label) }
-  if @pixel(chart, chart.data.high) - F64(chart.width) >= visible_pixels { faults.push(:off_top) }
-  if -@pixel(chart, chart.data.low) >= visible_pixels { faults.push(:off_bottom) }
+  if @is_visibly_above(chart, chart.data.high, @ends.high) { faults.push(:off_top) }
+  if @is_visibly_above(chart, @ends.low, chart.data.low) { faults.push(:off_bottom) }
   faults
 }

@@ -1,4 +1,4 @@
-import ./samples { chart }
+import ./samples { chart, exact, range }
 
 fn faults_of(row: Str) -> Text {
   drawn = OldAxis.of(chart(row)) else return "none drawn"
@@ -21,6 +21,25 @@ test faults_of {
 test "an error of less than half a pixel isn't a fault" {
   expect faults_of("linear,0,0.8,800") == ""
   expect faults_of("linear,0,1.00000000000000000001,400") == ""
+}
+
+// The faults of an axis from 0 to 10, whose middle tick is at 5, at one pixel to a hundredth.
+fn faults_with(low: Str, high: Str, middle_label: Str) -> List<Fault> {
+  drawn = OldAxis {
+    ticks: [exact("0"), exact("5"), exact("10")],
+    labels: ["0", middle_label, "10"],
+    ends: range("0", "10"),
+  }
+
+  drawn.faults(chart("linear,{low},{high},1000"))
+}
+
+test "an error of exactly half a pixel is a fault" {
+  expect faults_with("-0.00499", "10.00499", each("4.99501", "5.00499")) == []
+  expect faults_with("0", "10.005", "5") == [:off_top]
+  expect faults_with("-0.005", "10", "5") == [:off_bottom]
+  expect faults_with("0", "10", each("4.995", "5.005")) == [:wrong_label]
+  expect faults_of("log,1e19,1e22,1") == "off_top"  // The old axis ends at 1e21.
 }
 
 test "floats can fail to make a scale at all" {

@@ -28,11 +28,13 @@ pub spec fn includes(ticks: [Number], data: Range) -> Bool {
   ticks.size >= 2 and at_most(ticks[0], data.low) and at_most(data.high, ticks[ticks.size - 1])
 }
 
-// The natural logarithm of a positive number, which may be beyond any float.
-fn ln(value: Number) -> F64 {
+// The logarithm of a number, which may be beyond any float. It's exact for a power of ten, and
+// infinitely low for zero or a negative number.
+pub fn log10(value: Number) -> F64 {
+  if not value.is_positive() { return -F64.infinity() }
   magnitude = value.magnitude()
   leading = value.ratio(Number(1, magnitude)) else panic("this is between 1 and 10")
-  leading.ln() + F64(magnitude) * F64(10).ln()
+  leading.log10() + F64(magnitude)
 }
 
 // Whether a logarithmic scale bends too little over this range to move a tick. Floats can't tell
@@ -46,9 +48,8 @@ pub fn Scale.position(self, axis: Range, value: Number) -> F64 {
   require not axis.is_flat()
 
   if self is :log and not axis.is_nearly_straight() {
-    if not value.is_positive() { return -F64.infinity() }
-    start = ln(axis.low)
-    return (ln(value) - start) / (ln(axis.high) - start)
+    start = log10(axis.low)
+    return (log10(value) - start) / (log10(axis.high) - start)
   }
 
   offset = value.minus(axis.low)

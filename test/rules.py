@@ -1,7 +1,8 @@
 #!/usr/bin/env python3
 """Checks the rules on what the built program prints for thousands of charts.
 
-The arithmetic is Python's own exact fractions, so it shares nothing with the program.
+The arithmetic is Python's own exact fractions, and the old axes come straight from the C module, so
+it shares no code with the rest of the program.
 """
 import math
 import os
@@ -12,17 +13,21 @@ from collections import Counter, namedtuple
 from decimal import Decimal, getcontext
 from fractions import Fraction
 
+import old_module
+
 getcontext().prec = 1000
 rng = random.Random(1)
 
 EXTREMES = ["-1.7976931348623157e308", "-1", "-5e-324", "-0", "0", "5e-324", "1e-320", "0.1",
             "0.30000000000000004", "1", "1." + "0" * 400 + "1", "1e22", "1.7976931348623157e308"]
 WIDTHS = [1, 30, 100, 240, 400, 800, 5000, 2**31 - 1]
+HALF_A_PIXEL = Fraction(1, 2)
 
 # A drawing's rule is 60 columns long and starts at column 10. No label starts before column 2.
 RULE, MARGIN, FIRST_COLUMN = 60, 10, 2
 
-Chart = namedtuple("Chart", "scale low high width")
+Chart = namedtuple("Chart", "scale low high width floats")
+Axis = namedtuple("Axis", "ticks labels")
 Label = namedtuple("Label", "text start")
 
 
@@ -43,21 +48,34 @@ def random_range():
     return [str(value) for value in sorted([first, second])]
 
 
-def ln(ratio):
-    if Fraction(1, 2) < ratio < 2:
-        return math.log1p(ratio - 1)
-    return math.log(ratio.numerator) - math.log(ratio.denominator)
+def everyday_chart():
+    """Returns a chart with few digits and little room, where ties and near misses are common."""
+    exponent = rng.choice([0, 0, -1, -2, rng.randint(-8, 8)])
+    low = rng.choice([0, rng.randint(-20, 20), rng.randint(1, 200), rng.randint(1, 10**7)])
+    high = low + rng.randint(0, rng.choice([20, 200, 10**5]))
+    width = rng.choice([rng.randint(1, 150), rng.randrange(100, 900, 20)])
+    ends = [str(Decimal(end).scaleb(exponent)) for end in [low, high]]
+    return (rng.choice(["linear", "linear", "log"]), *ends, width)
+
+
+def log10(ratio):
+    """Returns a fraction for a power of ten, and otherwise a float."""
+    top, bottom = ratio.as_integer_ratio()
+    decades = math.log10(top) - math.log10(bottom)
+    if top * bottom == 10 ** abs(round(decades)) and 1 in (top, bottom):
+        return Fraction(round(decades))
+    return decades if abs(decades) > 0.1 else math.log1p((top - bottom) / bottom) / math.log(10)
 
 
 def position(scale, ticks, value):
     """Returns where a value is, from 0 at the first tick to 1 at the last.
 
-    It's exact on a linear axis. A logarithmic one that's too short for floats is as good as linear.
+    A logarithmic axis that's too short for floats is as good as linear.
     """
     first, last = ticks[0], ticks[-1]
-    if scale == "linear" or (last - first) * 10**30 < first:
-        return (value - first) / (last - first)
-    return ln(value / first) / ln(last / first) if value > 0 else -math.inf
+    if scale == "log" and (decades := log10(last / first)) > 1e-30:
+        return log10(value / first) / decades if value > 0 else -math.inf
+    return (value - first) / (last - first)
 
 
 def labels_in(drawing):
@@ -67,13 +85,16 @@ def labels_in(drawing):
 
 def columns_for(scale, ticks, value):
     """Returns the column that's nearest to a value, or both if it's halfway between two."""
-    exact = float(min(max(position(scale, ticks, value), 0), 1) * RULE)
+    if not ticks[0] < value < ticks[-1]:
+        return {MARGIN if value <= ticks[0] else MARGIN + RULE}
+    exact = float(position(scale, ticks, value)) * RULE
     return {MARGIN + round(exact - 0.001), MARGIN + round(exact + 0.001)}
 
 
-def check_drawing(drawing, chart, ticks, labels):
+def check_drawing(drawing, chart, axis, faults=()):
     """Checks that the bar and the marks are at their values, and each label is under its own mark."""
-    bar, rule = drawing[:2]
+    (bar, rule), (ticks, labels) = drawing[:2], axis
+    assert ("<<" in bar, ">>" in bar) == ("data runs off the bottom" in faults, "data runs off the top" in faults)
     assert bar.index("#") in columns_for(chart.scale, ticks, chart.low)
     assert bar.rindex("#") in columns_for(chart.scale, ticks, chart.high)
 
@@ -92,41 +113,89 @@ def check_drawing(drawing, chart, ticks, labels):
     assert not drawn and not unlabeled
 
 
-def check(chart, lines):
-    scale, low, high, _ = chart
-    change = lines[0].split()[1]
-    split = next(i for i, line in enumerate(lines) if line.startswith("  new"))
-    old, new = (sorted((label.text for label in labels_in(drawing)), key=Fraction)
-                for drawing in [lines[2:split], lines[split:]])
-    assert (change == "refused") == (scale == "log" and low <= 0)
-    if change == "refused":
-        assert not new
-        return change
+def old_axis(chart):
+    """Returns what the C module draws, or None if that's no scale. A float is its shortest decimal."""
+    found = old_module.ticks(chart.scale, *chart.floats, chart.width)
+    if not found or not all(math.isfinite(value) for value, _ in found):
+        return None
+    ticks = [Fraction(repr(value)) for value, _ in found]
+    if ticks[0] >= ticks[-1] or (chart.scale == "log" and ticks[0] <= 0):
+        return None
+    return Axis(ticks, [label for _, label in found])
 
-    ticks = [Fraction(label) for label in new]
-    assert len(ticks) >= 2 and ticks[0] <= low and high <= ticks[-1]
+
+def faults_in(chart, old):
+    if not old:
+        return ["no usable axis"]
+
+    def pixel(value):
+        return position(chart.scale, old.ticks, value) * chart.width
+
+    printed = [Fraction(label) for label in old.labels]
+    faults = {
+        "repeated labels": len(set(old.labels)) < len(old.labels),
+        "negative zero": any(label[0] == "-" and value == 0 for label, value in zip(old.labels, printed)),
+        "label doesn't match its tick":
+            any(value != tick and abs(pixel(value) - pixel(tick)) >= HALF_A_PIXEL
+                for value, tick in zip(printed, old.ticks)),
+        "data runs off the top": pixel(chart.high) - chart.width >= HALF_A_PIXEL,
+        "data runs off the bottom": -pixel(chart.low) >= HALF_A_PIXEL,
+    }
+    return [fault for fault, is_there in faults.items() if is_there]
+
+
+def check_new_axis(chart, new):
+    ticks, labels = new
+    assert len(ticks) >= 2 and ticks[0] <= chart.low and chart.high <= ticks[-1]
     assert len(set(ticks)) == len(ticks)
-    assert all(label.startswith("-") == (tick < 0) for label, tick in zip(new, ticks))
-    if scale == "linear":
+    assert all(label.startswith("-") == (tick < 0) for label, tick in zip(labels, ticks))
+    if chart.scale == "linear":
         assert len({b - a for a, b in zip(ticks, ticks[1:])}) == 1
     else:
         assert ticks[0] > 0
-    check_drawing(lines[split:], chart, ticks, new)
 
-    was = [Fraction(label) for label in old]
-    has_negative_zero = any(label.startswith("-") and Fraction(label) == 0 for label in old)
-    if not old or len(set(old)) < len(old) or has_negative_zero:
-        assert change == "fixed"
-    elif change != "fixed":
-        has_same_ends = (was[0], was[-1]) == (ticks[0], ticks[-1])
-        assert change == ("same" if old == new else "relabeled" if was == ticks
-                          else "respaced" if has_same_ends else "rescaled")
-    return change
+
+def difference(old, new):
+    was = [Fraction(label) for label in old.labels]
+    has_same_ends = (was[0], was[-1]) == (new.ticks[0], new.ticks[-1])
+    return ("same" if old.labels == new.labels else "relabeled" if was == new.ticks
+            else "respaced" if has_same_ends else "rescaled")
+
+
+def check(chart, lines):
+    """Checks one chart's part of the report, and returns its change and its old axis's faults."""
+    change, reason = re.fullmatch(r"c: (\w+) \((.*?)(?:; the new labels are crowded)?\)", lines[0]).groups()
+    split = next(i for i, line in enumerate(lines) if line.startswith("  new"))
+    old_drawing, new_drawing = lines[2:split], lines[split:]
+
+    old = old_axis(chart)
+    faults = faults_in(chart, old)
+    if old:
+        check_drawing(old_drawing, chart, old, faults)
+    else:
+        assert old_drawing == ["  old     no usable axis"]
+
+    if chart.scale == "log" and chart.low <= 0:
+        assert (change, new_drawing) == ("refused", ["  new     refused"])
+        return [change, *faults]
+
+    # Sorting hides where the labels are drawn, which check_drawing then looks at.
+    labels = sorted((label.text for label in labels_in(new_drawing)), key=Fraction)
+    new = Axis([Fraction(label) for label in labels], labels)
+    check_new_axis(chart, new)
+    check_drawing(new_drawing, chart, new)
+
+    if faults:
+        assert (change, reason) == ("fixed", ", ".join(faults))
+    else:
+        assert change == difference(old, new)
+    return [change, *faults]
 
 
 ranges = [[low, high] for i, low in enumerate(EXTREMES) for high in EXTREMES[i:]]
 charts = [(scale, *ends, width) for ends in ranges for scale in ["linear", "log"] for width in WIDTHS]
 charts += [(rng.choice(["linear", "log"]), *random_range(), rng.choice(WIDTHS)) for _ in range(20_000)]
+charts += [everyday_chart() for _ in range(10_000)]
 table = "name,scale,min,max,width\n" + "".join("c,%s,%s,%s,%d\n" % chart for chart in charts)
 
 run = subprocess.run([os.environ["PROGRAM"]], input=table, capture_output=True, text=True)
@@ -136,11 +205,15 @@ assert len(blocks) == len(charts)
 
 counts = Counter()
 for (scale, low, high, width), block in zip(charts, blocks):
+    chart = Chart(scale, Fraction(low), Fraction(high), width, (float(low), float(high)))
     try:
-        counts[check(Chart(scale, Fraction(low), Fraction(high), width), block.split("\n"))] += 1
+        counts.update(check(chart, block.split("\n")))
     except AssertionError:
         print(block)
         raise
+
+# Each of the six changes and the six faults was seen many times, so no check above passed by default.
+assert len(counts) == 12 and min(counts.values()) >= 20, counts
 
 kinds = ["refused", "fixed", "rescaled", "respaced", "relabeled"]
 different = len(charts) - counts["same"]
