@@ -17,7 +17,7 @@
 - Logarithmic ticks are 1-2-5 or 1-3 in each decade, each decade, or every few decades. Data within a decade or so may get evenly spaced values instead.
 - The ideal gap between ticks is 80 pixels, but the ideal is never fewer than 2 intervals or more than 10.
 - Labels keep 8 pixels apart, unless every axis that allows that would leave more than three quarters of its length unused. Then the axis with the fewest overlaps is used, and the report says that it's crowded.
-- If min equals max, the axis goes past that value on both sides. On a linear axis it goes by one in the last digit, as in 5.36, 5.37, 5.38.
+- If min equals max, the axis goes past that value on both sides. On a linear axis it goes by one in the last digit that isn't zero, however the value was written. So 5.37 gets 5.36, 5.37, 5.38; 100 gets 0, 100, 200; and 5.00 gets 4, 5, 6. Zero gets -1, 0, 1.
 - An axis is written in scientific notation when that shortens its longest label by five characters or more.
 - An old axis isn't at fault for a misplaced label or an overhang of less than half a pixel.
 - A drawing is the same length whatever the chart's width, so its labels may take several lines where the real ones fit on one.

@@ -16,10 +16,13 @@ test "each round step of a likely size is proposed" {
   ]
 }
 
-test "flat data is in the middle, between its neighbors in the last digit" {
+test "flat data is in the middle, between its neighbors in the last nonzero digit" {
   expect proposed("5.37", "5.37") == ["5.36 5.37 5.38"]
   expect proposed("0", "-0") == ["-1 0 1"]
   expect proposed("-300", "-300") == ["-400 -300 -200"]
+  expect proposed("100", "100") == ["0 100 200"]
+  expect proposed("5.00", "5.00") == ["4 5 6"]
+  expect proposed("0.00", "0.00") == ["-1 0 1"]
 }
 
 test "no proposal has a tick to spare" (sample: Sample) {

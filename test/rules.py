@@ -22,6 +22,7 @@ EXTREMES = ["-1.7976931348623157e308", "-1", "-5e-324", "-0", "0", "5e-324", "1e
             "0.30000000000000004", "1", "1." + "0" * 400 + "1", "1e22", "1.7976931348623157e308"]
 WIDTHS = [1, 30, 100, 240, 400, 800, 5000, 2**31 - 1]
 HALF_A_PIXEL = Fraction(1, 2)
+ROUND_STEPS = [1, 2, Fraction(5, 2), 5]
 
 # A drawing's rule is 60 columns long and starts at column 10. No label starts before column 2.
 RULE, MARGIN, FIRST_COLUMN = 60, 10, 2
@@ -144,15 +145,52 @@ def faults_in(chart, old):
     return [fault for fault, is_there in faults.items() if is_there]
 
 
+def magnitude(value):
+    """Returns the power of ten of a positive decimal's first digit."""
+    return (Decimal(value.numerator) / value.denominator).adjusted()
+
+
+def leading_digits(value):
+    return value / Fraction(10) ** magnitude(value)
+
+
+def has_round_step(ticks):
+    """Whether the ticks are consecutive multiples of a round step."""
+    step = ticks[1] - ticks[0]
+    return (leading_digits(step) in ROUND_STEPS and ticks[0] % step == 0
+            and all(b - a == step for a, b in zip(ticks, ticks[1:])))
+
+
+def is_ladder(ticks):
+    """Whether the ticks are 1-2-5 or 1-3 in each decade, or powers of ten an equal distance apart."""
+    rungs = [(leading_digits(tick), magnitude(tick)) for tick in ticks]
+    for digits in [[1], [1, 2, 5], [1, 3]]:
+        if all(digit in digits for digit, _ in rungs):
+            places = [decade * len(digits) + digits.index(digit) for digit, decade in rungs]
+            gaps = {b - a for a, b in zip(places, places[1:])}
+            if gaps == {1} or (digits == [1] and len(gaps) == 1):
+                return True
+    return False
+
+
 def check_new_axis(chart, new):
-    ticks, labels = new
-    assert len(ticks) >= 2 and ticks[0] <= chart.low and chart.high <= ticks[-1]
+    (ticks, labels), low, high = new, chart.low, chart.high
+    assert len(ticks) >= 2 and ticks[0] <= low and high <= ticks[-1]
     assert len(set(ticks)) == len(ticks)
     assert all(label.startswith("-") == (tick < 0) for label, tick in zip(labels, ticks))
     if chart.scale == "linear":
-        assert len({b - a for a, b in zip(ticks, ticks[1:])}) == 1
+        assert has_round_step(ticks)
     else:
         assert ticks[0] > 0
+        assert is_ladder(ticks) or (has_round_step(ticks) and magnitude(high) - magnitude(low) <= 1)
+
+    if low < high:
+        assert low < ticks[1] and ticks[-2] < high  # No tick is there for nothing.
+    elif chart.scale == "linear":
+        last_digit = Fraction(10) ** (Decimal(low.numerator) / low.denominator).normalize().as_tuple().exponent
+        assert ticks == [low - last_digit, low, low + last_digit]
+    else:
+        assert ticks[0] < low < ticks[-1]
 
 
 def difference(old, new):
