@@ -36,6 +36,19 @@ test "an axis with no room still includes the data, and says that it's crowded" 
   expect not choose(:linear, range("1000", "2000"), 40).is_crowded
 }
 
+test "a step that's longer than the data is used if that lets the labels fit" {
+  expect chosen(:linear, "6", "14", 28) == "0 20"
+  expect chosen(:linear, "14", "23", 24) == "0 25"
+  expect chosen(:log, "107", "115", 45) == "100 120"
+  expect chosen(:log, "5e6", "5e15", 53) == "1 1e20"
+}
+
+test "labels may be exactly 8 pixels apart, but no closer" {
+  // The label 0 is 6 pixels wide, and 20 is 12.
+  expect not choose(:linear, range("0", "20"), 17).is_crowded
+  expect choose(:linear, range("0", "20"), 16).is_crowded
+}
+
 test "the data isn't squeezed to make room for labels" {
   expect chosen(:log, "1.000000001", "1.000000002", 30) == "1.000000001 1.000000002"
 }

@@ -2,6 +2,9 @@
 import ./number { Number, at_most }
 import ./scale { Proposal, Range, includes, max_intervals }
 
+// With a step of more than six times the data's span, too much of any axis would be empty.
+const min_intervals = 1.0 / 6.0
+
 // A step is one of these times a power of ten. The cost says how much less round it is than 1.
 table Step     | coefficient: Int | exponent: Int | cost: F64 {
   one          | 1                | 0             | 0.0
@@ -70,8 +73,14 @@ pub fn proposals(data: Range) -> List<Proposal> {
     }
   }
 
-  // This step is longer than all of the data, for an axis with very little room.
-  longest = Number(1, magnitude + 1)
-  found.push(Proposal { ticks: multiples_around(data, longest), roundness_cost: Step.one.cost })
+  // These steps are longer than all of the data, for an axis with very little room. The first is
+  // always proposed, and the others help when the data lies across one of its ticks.
+  for round in Step.all {
+    step = Number(round.coefficient, magnitude + 1 + round.exponent)
+    if round is :one or (span.ratio(step) is some(intervals) and intervals >= min_intervals) {
+      found.push(Proposal { ticks: multiples_around(data, step), roundness_cost: round.cost })
+    }
+  }
+
   found
 }

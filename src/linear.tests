@@ -13,6 +13,7 @@ test "each round step of a likely size is proposed" {
     "-0.25 0.00 0.25 0.50",
     "-0.5 0.0 0.5",
     "-1 0 1",
+    "-2 0 2",
   ]
 }
 

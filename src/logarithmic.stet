@@ -38,18 +38,23 @@ fn Ladder.rungs_around(self, data: Range) -> List<Number> {
   }
 }
 
-// Returns the ladders that could suit data that spans this many decades.
-fn ladders(decades: Int) -> List<Ladder> {
+// Returns the ladders that could suit data that crosses this many powers of ten.
+fn ladders(decades: Int, is_flat: Bool) -> List<Ladder> {
   var all: List<Ladder> = [
     Ladder { digits: [1, 2, 5], stride: 1, roundness_cost: 0.2 },
     Ladder { digits: [1, 3], stride: 1, roundness_cost: 0.3 },
     Ladder { digits: [1], stride: 1, roundness_cost: 0.0 },
   ]
 
+  // A longer stride would leave more than three quarters of the axis empty.
+  longest = if is_flat { 1 } else { 4 * (decades + 1) }
   var power = 1
-  while power <= decades {
+  while power < longest {
     for multiple in [2, 3, 5, 10] {
-      all.push(Ladder { digits: [1], stride: multiple * power, roundness_cost: 0.1 })
+      stride = multiple * power
+      if stride <= longest {
+        all.push(Ladder { digits: [1], stride, roundness_cost: 0.1 })
+      }
     }
 
     power *= 10
@@ -65,7 +70,7 @@ pub fn proposals(data: Range) -> List<Proposal> {
   }
 
   decades = data.high.magnitude() - data.low.magnitude()
-  var found = ladders(decades).map(ladder => Proposal {
+  var found = ladders(decades, data.is_flat()).map(ladder => Proposal {
     ticks: ladder.rungs_around(data),
     roundness_cost: ladder.roundness_cost,
   })

@@ -13,6 +13,11 @@ class Tick(ctypes.Structure):
 source = Path(__file__).resolve().parent.parent / "legacy" / "axis.c"
 subprocess.run(["cc", "-shared", "-fPIC", "-ffp-contract=off", source, "-lm", "-o", "axis.so"], check=True)
 library = ctypes.CDLL("./axis.so")
+library.axis_label_width.restype = ctypes.c_size_t
+
+
+def label_width(label):
+    return library.axis_label_width(label.encode(), ctypes.c_size_t(len(label)))
 
 
 def ticks(scale, low, high, width):

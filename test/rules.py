@@ -29,6 +29,7 @@ RULE, MARGIN, FIRST_COLUMN = 60, 10, 2
 
 Chart = namedtuple("Chart", "scale low high width floats")
 Axis = namedtuple("Axis", "ticks labels")
+Entry = namedtuple("Entry", "change reason is_crowded old_drawing new_drawing")
 Label = namedtuple("Label", "text start")
 
 
@@ -200,12 +201,22 @@ def difference(old, new):
             else "respaced" if has_same_ends else "rescaled")
 
 
-def check(chart, lines):
-    """Checks one chart's part of the report, and returns its change and its old axis's faults."""
-    change, reason = re.fullmatch(r"c: (\w+) \((.*?)(?:; the new labels are crowded)?\)", lines[0]).groups()
+def parse(block):
+    headline, _, *lines = block.split("\n")
+    change, reason, warning = re.fullmatch(r"c: (\w+) \((.*?)(; the new labels are crowded)?\)", headline).groups()
     split = next(i for i, line in enumerate(lines) if line.startswith("  new"))
-    old_drawing, new_drawing = lines[2:split], lines[split:]
+    return Entry(change, reason, bool(warning), lines[:split], lines[split:])
 
+
+def new_axis(entry):
+    # Sorting hides where the labels are drawn, which check_drawing then looks at.
+    labels = sorted((label.text for label in labels_in(entry.new_drawing)), key=Fraction)
+    return Axis([Fraction(label) for label in labels], labels)
+
+
+def check(chart, entry):
+    """Checks one chart's part of the report, and returns its change and its old axis's faults."""
+    change, reason, _, old_drawing, new_drawing = entry
     old = old_axis(chart)
     faults = faults_in(chart, old)
     if old:
@@ -217,9 +228,7 @@ def check(chart, lines):
         assert (change, new_drawing) == ("refused", ["  new     refused"])
         return [change, *faults]
 
-    # Sorting hides where the labels are drawn, which check_drawing then looks at.
-    labels = sorted((label.text for label in labels_in(new_drawing)), key=Fraction)
-    new = Axis([Fraction(label) for label in labels], labels)
+    new = new_axis(entry)
     check_new_axis(chart, new)
     check_drawing(new_drawing, chart, new)
 
@@ -230,30 +239,40 @@ def check(chart, lines):
     return [change, *faults]
 
 
-ranges = [[low, high] for i, low in enumerate(EXTREMES) for high in EXTREMES[i:]]
-charts = [(scale, *ends, width) for ends in ranges for scale in ["linear", "log"] for width in WIDTHS]
-charts += [(rng.choice(["linear", "log"]), *random_range(), rng.choice(WIDTHS)) for _ in range(20_000)]
-charts += [everyday_chart() for _ in range(10_000)]
-table = "name,scale,min,max,width\n" + "".join("c,%s,%s,%s,%d\n" % chart for chart in charts)
+def run(rows, check_entry):
+    """Checks each chart in a report. Returns a count of all that the checks returned, and the summary."""
+    table = "name,scale,min,max,width\n" + "".join("c,%s,%s,%s,%d\n" % row for row in rows)
+    result = subprocess.run([os.environ["PROGRAM"]], input=table, capture_output=True, text=True)
+    assert (result.returncode, result.stderr) == (1, ""), result.stderr
+    *blocks, summary = result.stdout.split("\n\n")
+    assert len(blocks) == len(rows)
 
-run = subprocess.run([os.environ["PROGRAM"]], input=table, capture_output=True, text=True)
-assert (run.returncode, run.stderr) == (1, ""), run.stderr
-*blocks, summary = run.stdout.split("\n\n")
-assert len(blocks) == len(charts)
+    counts = Counter()
+    for (scale, low, high, width), block in zip(rows, blocks):
+        chart = Chart(scale, Fraction(low), Fraction(high), width, (float(low), float(high)))
+        try:
+            counts.update(check_entry(chart, parse(block)))
+        except AssertionError:
+            print(block)
+            raise
+    return counts, summary
 
-counts = Counter()
-for (scale, low, high, width), block in zip(charts, blocks):
-    chart = Chart(scale, Fraction(low), Fraction(high), width, (float(low), float(high)))
-    try:
-        counts.update(check(chart, block.split("\n")))
-    except AssertionError:
-        print(block)
-        raise
 
-# Each of the six changes and the six faults was seen many times, so no check above passed by default.
-assert len(counts) == 12 and min(counts.values()) >= 20, counts
+def main():
+    ranges = [[low, high] for i, low in enumerate(EXTREMES) for high in EXTREMES[i:]]
+    rows = [(scale, *ends, width) for ends in ranges for scale in ["linear", "log"] for width in WIDTHS]
+    rows += [(rng.choice(["linear", "log"]), *random_range(), rng.choice(WIDTHS)) for _ in range(20_000)]
+    rows += [everyday_chart() for _ in range(10_000)]
+    counts, summary = run(rows, check)
 
-kinds = ["refused", "fixed", "rescaled", "respaced", "relabeled"]
-different = len(charts) - counts["same"]
-tally = ", ".join(f"{counts[kind]:,} {kind}" for kind in kinds)
-assert summary == f"{different:,} of {len(charts):,} charts would look different: {tally}\n", summary
+    # Each of the six changes and the six faults was seen many times, so no check passed by default.
+    assert len(counts) == 12 and min(counts.values()) >= 20, counts
+
+    kinds = ["refused", "fixed", "rescaled", "respaced", "relabeled"]
+    different = len(rows) - counts["same"]
+    tally = ", ".join(f"{counts[kind]:,} {kind}" for kind in kinds)
+    assert summary == f"{different:,} of {len(rows):,} charts would look different: {tally}\n", summary
+
+
+if __name__ == "__main__":
+    main()
