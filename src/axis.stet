@@ -3,7 +3,7 @@ import ./labels
 import ./legacy { Font, Width }
 import ./linear
 import ./logarithmic
-import ./number { Number }
+import ./number { Number, rises }
 import ./scale { Proposal, Range, Scale, includes }
 
 const ideal_gap_pixels = 80.0
@@ -26,6 +26,7 @@ pub type Axis {
   pub readonly labels: List<Text>,
   pub readonly is_crowded: Bool,
 }
+  claim rises(@ticks)
   claim @labels.size == @ticks.size
   claim every i in 0..@labels.size {
     every j in 0..i { @labels[i] != @labels[j] }
@@ -33,6 +34,7 @@ pub type Axis {
   claim every i in 0..@ticks.size { labels.says_exactly(@labels[i], @ticks[i]) }
 
 fn Axis.new(take ticks: List<Number>, is_crowded: Bool) -> Axis {
+  proved require rises(ticks)
   claim result.ticks == old ticks
 
   written = labels.write(ticks)

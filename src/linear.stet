@@ -1,5 +1,5 @@
 // Proposes ticks that are consecutive multiples of one round step.
-import ./number { Number, at_most }
+import ./number { Number, at_most, rises }
 import ./scale { Proposal, Range, includes, max_intervals }
 
 // With a step of more than six times the data's span, too much of any axis would be empty.
@@ -27,7 +27,7 @@ pub spec fn is_evenly_spaced(ticks: [Number]) -> Bool {
 fn multiples_around(data: Range, step: Number) -> List<Number> {
   require step.is_positive()
   claim includes(result, data)
-  claim is_evenly_spaced(result)
+  claim is_evenly_spaced(result) and rises(result)
 
   var first = data.low.steps_below(step), last = data.high.steps_above(step)
   if first.compare(last) >= 0 {
@@ -53,7 +53,7 @@ fn multiples_around(data: Range, step: Number) -> List<Number> {
 pub fn proposals(data: Range) -> List<Proposal> {
   claim result.size > 0
   claim every proposal in result {
-    includes(proposal.ticks, data) and is_evenly_spaced(proposal.ticks)
+    includes(proposal.ticks, data) and is_evenly_spaced(proposal.ticks) and rises(proposal.ticks)
   }
 
   if data.is_flat() {

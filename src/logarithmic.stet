@@ -1,13 +1,14 @@
 // Proposes ticks for a logarithmic axis.
+import big
 import ./linear
-import ./number { Number, at_most }
+import ./number { Number, at_most, rises }
 import ./scale { Proposal, Range, includes, max_intervals }
 
 // Evenly spaced values suit data within a decade or so, but don't look logarithmic.
 const even_values_cost = 0.3
 
 type Digit = Int where 1 <= it <= 9
-type Digits = List<Digit> where it.size > 0
+type Digits = List<Digit> where it.size > 0 and every i in 1..it.size { it[i - 1] < it[i] }
 type Stride = Int where it >= 1
 
 // An endless series of ticks: these digits in every decade that's a multiple of the stride.
@@ -19,10 +20,26 @@ fn Ladder.rung(self, index: Int) -> Number {
   Number(@digits[index.floor_mod(@digits.size)], index.floor_div(@digits.size) * @stride)
 }
 
+proof fn Ladder.next_rung_is_higher(self, index: Int) {
+  require index < Int.max_value()
+  claim if @rung(index) returns lower and @rung(index + 1) returns upper {
+    not at_most(upper, lower)
+  }
+
+  size = @digits.size
+  if index.floor_mod(size) + 1 < size {
+    prove (index + 1).floor_div(size) == index.floor_div(size)
+    prove (index + 1).floor_mod(size) == index.floor_mod(size) + 1
+  } else {
+    prove (index + 1).floor_div(size) == index.floor_div(size) + 1
+    prove big.power(10, @stride) >= 10
+  }
+}
+
 // Returns the rungs from the last at or below the data to the first at or above it. If all of the
 // data is on one rung, that gets a neighbor on each side.
 fn Ladder.rungs_around(self, data: Range) -> List<Number> {
-  claim includes(result, data)
+  claim includes(result, data) and rises(result)
   claim every tick in result { tick.is_positive() }
 
   least_margin = if data.is_flat() { 1 } else { 0 }
@@ -31,7 +48,10 @@ fn Ladder.rungs_around(self, data: Range) -> List<Number> {
 
   var ticks: List<Number> = [@rung(index)]
   loop {
+    invariant ticks.size > 0 and ticks[ticks.size - 1] == @rung(index) and rises(ticks)
+
     index += 1
+    proof @next_rung_is_higher(index - 1)
     rung = @rung(index)
     ticks.push(rung)
     if rung.compare(data.high) >= least_margin { return ticks }
@@ -40,6 +60,8 @@ fn Ladder.rungs_around(self, data: Range) -> List<Number> {
 
 // Returns the ladders that could suit data that crosses this many powers of ten.
 fn ladders(decades: Int, is_flat: Bool) -> List<Ladder> {
+  claim result.size > 0
+
   var all: List<Ladder> = [
     Ladder { digits: [1, 2, 5], stride: 1, roundness_cost: 0.2 },
     Ladder { digits: [1, 3], stride: 1, roundness_cost: 0.3 },
@@ -47,9 +69,14 @@ fn ladders(decades: Int, is_flat: Bool) -> List<Ladder> {
   ]
 
   // A longer stride would leave more than three quarters of the axis empty.
-  longest = if is_flat { 1 } else { 4 * (decades + 1) }
+  longest = 4 * if is_flat { decades } else { decades + 1 }
   var power = 1
   while power < longest {
+    invariant power >= 1 and any ladder in all {
+      ladder.digits.size == 1
+        and (ladder.stride == power or decades <= max_intervals * ladder.stride)
+    }
+
     for multiple in [2, 3, 5, 10] {
       stride = multiple * power
       if stride <= longest {
@@ -65,8 +92,11 @@ fn ladders(decades: Int, is_flat: Bool) -> List<Ladder> {
 
 pub fn proposals(data: Range) -> List<Proposal> {
   require data.low.is_positive()
+  claim result.size > 0
   claim every proposal in result {
-    includes(proposal.ticks, data) and every tick in proposal.ticks { tick.is_positive() }
+    includes(proposal.ticks, data)
+      and rises(proposal.ticks)
+      and every tick in proposal.ticks { tick.is_positive() }
   }
 
   decades = data.high.magnitude() - data.low.magnitude()

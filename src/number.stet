@@ -16,6 +16,11 @@ pub spec fn at_most(a: Number, b: Number) -> Bool {
   a.lined_up(b.exponent) <= b.lined_up(a.exponent)
 }
 
+// Whether each of these is greater than the one before it.
+pub spec fn rises(values: [Number]) -> Bool {
+  every i in 1..values.size { not at_most(values[i], values[i - 1]) }
+}
+
 pub fn Number.new(coefficient: Int, exponent: Int) -> Number {
   Number { coefficient: Integer.from_int(coefficient), exponent }
 }
