@@ -86,6 +86,7 @@ pub fn choose(scale: Scale, data: Range, width: Width) -> Axis {
   claim fails == (scale is :log and data.low.coefficient.value() <= 0)
   claim if succeeds { includes(result.ticks, data) }
   claim if succeeds and scale is :linear { linear.is_evenly_spaced(result.ticks) }
+  claim if succeeds and scale is :linear { linear.has_round_step(result.ticks) }
   claim if succeeds and scale is :log {
     every tick in result.ticks { tick.coefficient.value() > 0 }
   }

@@ -23,11 +23,37 @@ pub spec fn is_evenly_spaced(ticks: [Number]) -> Bool {
   }
 }
 
+// Whether evenly spaced ticks are multiples of 1, 2, 2.5 or 5 times a power of ten, and that far
+// apart. This doesn't use the table of steps, so that a mistake there can't pass.
+pub spec fn has_round_step(ticks: [Number]) -> Bool {
+  if ticks.size < 2 { return false }
+  gap = ticks[1].coefficient.value() - ticks[0].coefficient.value()
+  (gap == 1 or gap == 2 or gap == 25 or gap == 5)
+    and every tick in ticks { tick.coefficient.value() % gap == 0 }
+}
+
+// An axis that crosses zero has a tick there.
+pub proof fn zero_is_a_tick(ticks: [Number]) {
+  require is_evenly_spaced(ticks), has_round_step(ticks)
+  require ticks[0].coefficient.value() <= 0 <= ticks[ticks.size - 1].coefficient.value()
+  claim any tick in ticks { tick.coefficient.value() == 0 }
+
+  if ticks.find_where(tick => tick.coefficient.value() >= 0) is some(i) {
+    prove ticks[i].coefficient.value() == 0
+  }
+}
+
+proof fn multiple_has_no_remainder(step: Int, count: Int) {
+  require step > 0
+  claim step * count % step == 0
+}
+
 // Returns the multiples of the step from the last at or below the data to the first at or above it.
 fn multiples_around(data: Range, step: Number) -> List<Number> {
   require step.is_positive()
   claim includes(result, data)
   claim is_evenly_spaced(result) and rises(result)
+  claim if step.coefficient.value() is 1 | 2 | 25 | 5 { has_round_step(result) }
 
   var first = data.low.steps_below(step), last = data.high.steps_above(step)
   if first.compare(last) >= 0 {
@@ -43,6 +69,15 @@ fn multiples_around(data: Range, step: Number) -> List<Number> {
   intervals = last.sub(first).to_int() else panic("a step is near the size of the data")
   ticks = List.filled_by(intervals + 1, i => step.times(first.add_int(i)))
 
+  // Each tick is a multiple of the step, and neighbors are one step apart.
+  prove every i in 0..ticks.size {
+    ticks[i].coefficient.value() % step.coefficient.value() == 0
+  } by {
+    multiple_has_no_remainder(step.coefficient.value(), first.value() + i)
+  }
+
+  prove ticks[1].coefficient.value() - ticks[0].coefficient.value() == step.coefficient.value()
+
   // The first and last ticks are those multiples of the step.
   prove ticks[0].lined_up(data.low.exponent) == first.value() * step.lined_up(data.low.exponent)
   prove ticks[intervals].lined_up(data.high.exponent)
@@ -55,6 +90,8 @@ pub fn proposals(data: Range) -> List<Proposal> {
   claim every proposal in result {
     includes(proposal.ticks, data) and is_evenly_spaced(proposal.ticks) and rises(proposal.ticks)
   }
+
+  claim every proposal in result { has_round_step(proposal.ticks) }
 
   if data.is_flat() {
     last_digit = Number(1, data.low.exponent)
