@@ -4,6 +4,7 @@ import ./legacy { Font, Width }
 import ./linear
 import ./logarithmic
 import ./number { Number, rises }
+import ./numerals { says_exactly }
 import ./scale { Proposal, Range, Scale, includes }
 
 const ideal_gap_pixels = 80.0
@@ -31,7 +32,7 @@ pub type Axis {
   claim every i in 0..@labels.size {
     every j in 0..i { @labels[i] != @labels[j] }
   }
-  claim every i in 0..@ticks.size { labels.says_exactly(@labels[i], @ticks[i]) }
+  claim every i in 0..@ticks.size { says_exactly(@labels[i], @ticks[i]) }
 
 fn Axis.new(take ticks: List<Number>, is_crowded: Bool) -> Axis {
   proved require rises(ticks)
@@ -39,10 +40,6 @@ fn Axis.new(take ticks: List<Number>, is_crowded: Bool) -> Axis {
 
   written = labels.write(ticks)
   if labels.has_repeat(written) { panic("different ticks get different labels") }
-  for i, tick in ticks {
-    if not labels.says_exactly(written[i], tick) { panic("a label is never rounded") }
-  }
-
   Axis { ticks, labels: written, is_crowded }
 }
 

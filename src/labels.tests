@@ -13,15 +13,20 @@ test written {
   [1_000_000_001, 1_000_000_002], -9 => "1.000000001 1.000000002"
 }
 
+// What the claims call `says_exactly`, but by the program's own reader.
+fn reads_back(label: Str, value: Number) -> Bool {
+  Number.read(label) is some(read) and read.compare(value) == 0 and not is_negative_zero(label)
+}
+
 test "a label reads back as its value" (coefficients: List<Int>, exponent: i8) {
   values = coefficients.map(coefficient => Number(coefficient, exponent))
-  for i, label in write(values) { expect says_exactly(label, values[i]) }
+  for i, label in write(values) { expect reads_back(label, values[i]) }
 }
 
 test "a rounded label or a negative zero doesn't say its value" {
-  expect not says_exactly("1.23457e+06", Number(1_234_567, 0))
-  expect not says_exactly("-0.0", Number(0, 0))
-  expect not says_exactly("nan", Number(0, 0))
+  expect not reads_back("1.23457e+06", Number(1_234_567, 0))
+  expect not reads_back("-0.0", Number(0, 0))
+  expect not reads_back("nan", Number(0, 0))
 }
 
 test is_negative_zero {

@@ -1,0 +1,99 @@
+// What a written number means to a reader. Only claims use this, and it shares no code with the
+// functions that read and write numbers.
+import big
+import ./number { Number }
+
+// The number is digits × 10^exponent. Its sign is kept apart, so that -0 isn't the same as 0.
+pub spec data Reading { has_minus: Bool, digits: Int, exponent: Int }
+
+pub spec fn is_digits(text: [u8]) -> Bool {
+  every c in text { '0' <= c <= '9' }
+}
+
+// Reads a numeral such as 12, -0.50 or 1.5E+06, and returns none for any other text.
+pub spec fn reading(text: [u8]) -> Reading? {
+  (mantissa, suffix) = text.map(c => c.lower_ascii()).cut('e')
+  shift = if suffix is some(power) { try parsed_int(power) } else { 0 }
+  has_minus = mantissa.starts_with("-")
+  unsigned = if has_minus or mantissa.starts_with("+") { mantissa[1..] } else { mantissa }
+  (whole, after_point) = unsigned.cut('.')
+  fraction = after_point else []
+  digits = whole + fraction
+  if digits.size == 0 or not is_digits(digits) { return none }
+  Reading { has_minus, digits: value_of_digits(digits, 10), exponent: shift - fraction.size }
+}
+
+// Whether a numeral stands for exactly this number.
+pub spec fn denotes(text: [u8], value: Number) -> Bool {
+  read = reading(text) else return false
+  coefficient = if read.has_minus { -read.digits } else { read.digits }
+  coefficient * big.power(10, read.exponent - value.exponent) == value.lined_up(read.exponent)
+}
+
+pub spec fn is_negative_zero(text: [u8]) -> Bool {
+  reading(text) is some(read) and read.has_minus and read.digits == 0
+}
+
+pub spec fn says_exactly(label: [u8], value: Number) -> Bool {
+  denotes(label, value) and not is_negative_zero(label)
+}
+
+// The digits from `kept` on are zeros, so each just multiplies the value by ten.
+pub proof fn trailing_zeros_scale(digits: [u8], kept: Int) {
+  require 0 <= kept <= digits.size, every i in kept..digits.size { digits[i] == '0' }
+  decreases digits.size
+  claim value_of_digits(digits, 10)
+    == value_of_digits(digits[..kept], 10) * big.power(10, digits.size - kept)
+
+  if kept < digits.size {
+    trailing_zeros_scale(digits[..digits.size - 1], kept)
+    prove digits[..digits.size - 1][..kept] == digits[..kept]
+  }
+}
+
+pub proof fn leading_zeros_add_nothing(count: Int, digits: [u8]) {
+  decreases digits.size
+  claim value_of_digits(repeated_byte('0', count) + digits, 10) == value_of_digits(digits, 10)
+
+  if digits.size == 0 {
+    trailing_zeros_scale(repeated_byte('0', count), 0)
+  } else {
+    leading_zeros_add_nothing(count, digits[..digits.size - 1])
+  }
+}
+
+spec fn mantissa_of(has_minus: Bool, whole: [u8], fraction: [u8]) -> [u8] {
+  sign: [u8] = if has_minus { ['-'] } else { [] }
+  if fraction.size == 0 { sign + whole } else { sign + whole + ['.'] + fraction }
+}
+
+spec fn suffix_of(power: Int) -> [u8] {
+  if power == 0 { [] } else { ['e'] + signed_decimal(power) }
+}
+
+// A numeral that's put together from these parts is taken apart in the same places.
+pub proof fn parts_read_back(text: [u8], has_minus: Bool, whole: [u8], fraction: [u8], power: Int) {
+  require whole.size > 0, is_digits(whole), is_digits(fraction)
+  require text == mantissa_of(has_minus, whole, fraction) + suffix_of(power)
+  claim reading(text) == some(Reading {
+    has_minus,
+    digits: value_of_digits(whole + fraction, 10),
+    exponent: power - fraction.size,
+  })
+
+  unsigned = mantissa_of(false, whole, fraction)
+  mantissa = mantissa_of(has_minus, whole, fraction)
+  int_reads_back(power, 0)
+  prove every c in signed_decimal(power) { c == '-' or '0' <= c <= '9' }
+  prove every c in mantissa { c == '-' or c == '.' or '0' <= c <= '9' }
+  prove text.map(c => c.lower_ascii()) == text
+  prove text.find('e') == if power == 0 { none } else { some(mantissa.size) }
+  prove text.cut('e').0 == mantissa
+  prove text.cut('e').1 == if power == 0 { none } else { some(signed_decimal(power)[..]) }
+  prove mantissa.starts_with("-") == has_minus and not mantissa.starts_with("+")
+  prove mantissa[Int(has_minus)..] == unsigned
+  prove unsigned.find('.') == if fraction.size == 0 { none } else { some(whole.size) }
+  prove unsigned.cut('.').0 == whole
+  prove (unsigned.cut('.').1 else []) == fraction
+  prove is_digits(whole + fraction)
+}
