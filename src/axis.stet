@@ -39,7 +39,15 @@ fn Axis.new(take ticks: List<Number>, is_crowded: Bool) -> Axis {
   claim result.ticks == old ticks
 
   written = labels.write(ticks)
-  if labels.has_repeat(written) { panic("different ticks get different labels") }
+
+  // The ticks all differ, and a label stands for only one number, so the labels all differ.
+  prove every i in 0..ticks.size {
+    every j in 0..i { written[i] != written[j] }
+  } by {
+    number.later_is_greater(ticks, j, i)
+    if written[i] == written[j] { numerals.has_one_meaning(written[i], ticks[i], ticks[j]) }
+  }
+
   Axis { ticks, labels: written, is_crowded }
 }
 

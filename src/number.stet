@@ -21,6 +21,42 @@ pub spec fn rises(values: [Number]) -> Bool {
   every i in 1..values.size { not at_most(values[i], values[i - 1]) }
 }
 
+// Two decimals compare the same way at any exponent that's low enough for both.
+pub proof fn order_is_kept(a: Int, a_exponent: Int, b: Int, b_exponent: Int, low: Int) {
+  require low <= a_exponent, low <= b_exponent
+  claim (a * big.power(10, a_exponent - b_exponent) <= b * big.power(10, b_exponent - a_exponent))
+    == (a * big.power(10, a_exponent - low) <= b * big.power(10, b_exponent - low))
+
+  if a_exponent <= b_exponent {
+    big.exponents_add(10, b_exponent - a_exponent, a_exponent - low)
+  } else {
+    big.exponents_add(10, a_exponent - b_exponent, b_exponent - low)
+  }
+}
+
+pub proof fn at_most_when_lined_up(a: Number, b: Number, low: Int) {
+  require low <= a.exponent, low <= b.exponent
+  claim at_most(a, b) == (a.lined_up(low) <= b.lined_up(low))
+
+  order_is_kept(a.coefficient.value(), a.exponent, b.coefficient.value(), b.exponent, low)
+}
+
+// Each of some rising values is greater than all of those before it, and not just its neighbor.
+pub proof fn later_is_greater(values: [Number], earlier: Int, later: Int) {
+  require rises(values), 0 <= earlier < later < values.size
+  decreases later
+  claim not at_most(values[later], values[earlier])
+
+  if earlier < later - 1 {
+    later_is_greater(values, earlier, later - 1)
+    (a, b, c) = (values[earlier], values[later - 1], values[later])
+    low = min(a.exponent, min(b.exponent, c.exponent))
+    at_most_when_lined_up(b, a, low)
+    at_most_when_lined_up(c, b, low)
+    at_most_when_lined_up(c, a, low)
+  }
+}
+
 pub fn Number.new(coefficient: Int, exponent: Int) -> Number {
   Number { coefficient: Integer.from_int(coefficient), exponent }
 }

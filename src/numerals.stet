@@ -1,7 +1,7 @@
 // What a written number means to a reader. Only claims use this, and it shares no code with the
 // functions that read and write numbers.
 import big
-import ./number { Number }
+import ./number { Number, at_most }
 
 // The number is digits × 10^exponent. Its sign is kept apart, so that -0 isn't the same as 0.
 pub spec data Reading { has_minus: Bool, digits: Int, exponent: Int }
@@ -36,6 +36,20 @@ pub spec fn is_negative_zero(text: [u8]) -> Bool {
 
 pub spec fn says_exactly(label: [u8], value: Number) -> Bool {
   denotes(label, value) and not is_negative_zero(label)
+}
+
+// One numeral can't stand for two different numbers.
+pub proof fn has_one_meaning(text: [u8], a: Number, b: Number) {
+  require denotes(text, a), denotes(text, b)
+  claim at_most(a, b)
+
+  if reading(text) is some(read) {
+    coefficient = if read.has_minus { -read.digits } else { read.digits }
+    low = min(read.exponent, min(a.exponent, b.exponent))
+    number.order_is_kept(a.coefficient.value(), a.exponent, coefficient, read.exponent, low)
+    number.order_is_kept(coefficient, read.exponent, b.coefficient.value(), b.exponent, low)
+    number.at_most_when_lined_up(a, b, low)
+  }
 }
 
 // The digits from `kept` on are zeros, so each just multiplies the value by ten.
