@@ -2,6 +2,7 @@
 import csv
 import ./legacy { Width }
 import ./number { Number }
+import ./numerals { denotes }
 import ./scale { Range, Scale }
 
 const default_width: Width = 400
@@ -39,6 +40,9 @@ fn cell(row: csv.Reader, column: Str) -> Text {
 }
 
 fn read_chart(row: csv.Reader) -> Chart {
+  claim if succeeds { denotes(cell(row, "min"), result.data.low) }
+  claim if succeeds { denotes(cell(row, "max"), result.data.high) }
+
   scale = Scale.from_name(cell(row, "scale").lower_ascii()) else fail Mistake.bad_scale
   (low, low_float) = read_value(cell(row, "min")) else fail Mistake.bad_min
   (high, high_float) = read_value(cell(row, "max")) else fail Mistake.bad_max

@@ -85,5 +85,7 @@ pub fn has_repeat(labels: [Text]) -> Bool {
 }
 
 pub fn is_negative_zero(label: Str) -> Bool {
+  claim if Number.read(label) is not none { result == numerals.is_negative_zero(label) }
+
   label.starts_with("-") and Number.read(label) is some(value) and value.is_zero()
 }

@@ -1,6 +1,7 @@
 // Exact decimals with any number of digits.
 import big { Integer }
 import system
+import ./numerals { denotes, reading }
 
 // The number is coefficient × 10^exponent. So 1.50 and 1.5 are equal but not `==`, and can be
 // written differently.
@@ -64,6 +65,11 @@ pub fn Number.new(coefficient: Int, exponent: Int) -> Number {
 // Reads a number such as 12, -0.50 or 1.5e+06, and drops its trailing zeros. Returns none for
 // anything else, or if the exponent is beyond an i32.
 pub fn Number.read(text: Str) -> Number? {
+  claim if result is some(value) { denotes(text, value) }
+  claim if reading(text) is some(read) and read.exponent.abs() + text.size <= 0x7fff_ffff {
+    result is not none
+  }
+
   lower = text.lower_ascii()
   (mantissa, suffix) = lower.cut('e')
   shift = if suffix is some(power) { try i32.of(try power.to_int()) } else { 0 }
@@ -74,8 +80,15 @@ pub fn Number.read(text: Str) -> Number? {
   digits = whole + fraction
   if digits.is_empty() { return none }
 
-  last = digits.bytes.find_last_where(digit => digit != '0') else return Number(0, 0)
+  last = digits.bytes.find_last_where(digit => digit != '0') else {
+    proof numerals.trailing_zeros_scale(digits, 0)
+    return Number(0, 0)
+  }
+
   kept = try big.Nat.parse_decimal(digits.first_bytes(last + 1), system.no_limit)
+  prove digits.is_boundary(last + 1)
+  prove numerals.is_digits(digits)
+  proof numerals.trailing_zeros_scale(digits, last + 1)
   Number {
     coefficient: Integer.from_sign_and_magnitude(mantissa.starts_with("-"), kept),
     exponent: Int(shift) + whole.size - (last + 1),
