@@ -1,8 +1,11 @@
 // Classifies how a chart would change.
 import ./axis { Axis }
 import ./charts { Chart }
+import ./linear
 import ./number { Number }
-import ./old_axis { Fault, OldAxis }
+import ./numerals
+import ./old_axis { Fault, OldAxis, is_half_a_pixel_above, is_half_a_pixel_apart }
+import ./scale { includes }
 
 // A chart gets the first of these that applies.
 pub table Change | description: Str {
@@ -39,6 +42,38 @@ fn difference(before: OldAxis, after: Axis) -> Change {
   :relabeled
 }
 
+// Whether the old axis of a linear chart has each tick within half a pixel of the new one's value,
+// and reaches to within half a pixel of the data. This doesn't rely on any list of faults.
+pub spec fn is_in_the_same_place(was: OldAxis, now: Axis, chart: Chart) -> Bool {
+  opaque
+  was.has_a_scale()
+    and was.ticks.size == now.ticks.size
+    and (every i in 0..now.ticks.size {
+      not is_half_a_pixel_apart(now.ticks[i], was.ticks[i], was.ends, chart.width)
+    })
+    and not is_half_a_pixel_above(chart.data.high, was.ends.high, was.ends, chart.width)
+    and not is_half_a_pixel_above(was.ends.low, chart.data.low, was.ends, chart.width)
+}
+
+// Where the labels are the same, the value that an old one shows is the new tick's.
+proof fn same_labels_are_in_place(was: OldAxis, now: Axis, chart: Chart) {
+  require chart.scale is :linear, was.has_a_scale(), was.labels == now.labels
+  require was.faults(chart) returns _, was.faults(chart).is_empty()
+  require was.printed_values() returns _
+  claim is_in_the_same_place(was, now, chart)
+
+  printed = was.printed_values()
+  prove not was.faults(chart).has(:wrong_label)
+  prove not was.faults(chart).has(:off_top) and not was.faults(chart).has(:off_bottom)
+  prove every i in 0..now.ticks.size {
+    not is_half_a_pixel_apart(now.ticks[i], was.ticks[i], was.ends, chart.width)
+  } by {
+    numerals.has_one_meaning(now.labels[i], printed[i], now.ticks[i])
+    numerals.has_one_meaning(now.labels[i], now.ticks[i], printed[i])
+    old_axis.equal_values_are_as_far(printed[i], now.ticks[i], was.ticks[i], was.ends, chart.width)
+  }
+}
+
 pub fn compare(chart: Chart) -> Comparison {
   claim (result.change is :refused) == (chart.scale is :log and not chart.data.low.is_positive())
 
@@ -48,6 +83,27 @@ pub fn compare(chart: Chart) -> Comparison {
       and result.before is some(was)
       and result.after is some(now)
       and was.labels == now.labels)
+  claim if result.change is :same and chart.scale is :linear {
+    result.before is some(was)
+      and result.after is some(now)
+      and is_in_the_same_place(was, now, chart)
+  }
+
+  // A chart is fixed when its old axis has a fault, and only then.
+  claim (result.change is :fixed) == (result.after is not none and not result.faults.is_empty())
+  claim if result.before is some(was) {
+    result.faults == was.faults(chart)
+  } else {
+    result.faults == [:no_axis]
+  }
+
+  // The new axis is for this chart's own data and scale.
+  claim (result.after is none) == (result.change is :refused)
+  claim if result.after is some(now) {
+    includes(now.ticks, chart.data)
+      and (chart.scale is :log
+        or linear.is_evenly_spaced(now.ticks) and linear.has_round_step(now.ticks))
+  }
 
   before = OldAxis.of(chart)
   faults: List<Fault> = if before is some(drawn) { drawn.faults(chart) } else { [:no_axis] }
@@ -56,6 +112,10 @@ pub fn compare(chart: Chart) -> Comparison {
   }
 
   change = if before is some(drawn) and faults.is_empty() {
+    proof if chart.scale is :linear and drawn.labels == after.labels {
+      same_labels_are_in_place(drawn, after, chart)
+    }
+
     difference(drawn, after)
   } else {
     Change.fixed

@@ -35,6 +35,13 @@ pub proof fn order_is_kept(a: Int, a_exponent: Int, b: Int, b_exponent: Int, low
   }
 }
 
+pub proof fn Number.lines_up_further(self, exponent: Int, low: Int) {
+  require low <= exponent <= @exponent
+  claim @lined_up(low) == @lined_up(exponent) * big.power(10, exponent - low)
+
+  big.exponents_add(10, @exponent - exponent, exponent - low)
+}
+
 pub proof fn at_most_when_lined_up(a: Number, b: Number, low: Int) {
   require low <= a.exponent, low <= b.exponent
   claim at_most(a, b) == (a.lined_up(low) <= b.lined_up(low))

@@ -2,10 +2,20 @@
 import ./charts { Chart }
 import ./labels
 import ./legacy { FloatTicks }
-import ./number { Number }
+import ./number { Number, at_most }
+import ./numerals { denotes }
 import ./scale { Range, log10 }
 
 pub data OldAxis { ticks: List<Number>, labels: List<Text>, ends: Range }
+
+// Whether each tick has a label, and the scale runs up from the first tick to the last.
+pub spec fn OldAxis.has_a_scale(self) -> Bool {
+  @labels.size == @ticks.size
+    and @ticks.size > 0
+    and @ends.low == @ticks[0]
+    and @ends.high == @ticks[@ticks.size - 1]
+    and not at_most(@ends.high, @ends.low)
+}
 
 pub table Fault   | description: Str {
   no_axis         | "no usable axis"
@@ -16,9 +26,53 @@ pub table Fault   | description: Str {
   off_bottom      | "data runs off the bottom"
 }
 
+spec fn lowest_exponent(a: Number, b: Number, ends: Range) -> Int {
+  min(min(a.exponent, b.exponent), min(ends.low.exponent, ends.high.exponent))
+}
+
+// Whether a linear axis with these ends draws `upper` at least half a pixel above `lower`.
+pub spec fn is_half_a_pixel_above(upper: Number, lower: Number, ends: Range, width: Int) -> Bool {
+  unit = lowest_exponent(upper, lower, ends)
+  2 * width * (upper.lined_up(unit) - lower.lined_up(unit))
+    >= ends.high.lined_up(unit) - ends.low.lined_up(unit)
+}
+
+pub spec fn is_half_a_pixel_apart(a: Number, b: Number, ends: Range, width: Int) -> Bool {
+  is_half_a_pixel_above(a, b, ends, width) or is_half_a_pixel_above(b, a, ends, width)
+}
+
+// How far a value is from a tick doesn't depend on how the value is written.
+pub proof fn equal_values_are_as_far(a: Number, b: Number, tick: Number, ends: Range, width: Int) {
+  require at_most(a, b), at_most(b, a)
+  claim is_half_a_pixel_apart(a, tick, ends, width) == is_half_a_pixel_apart(b, tick, ends, width)
+
+  unit = min(lowest_exponent(a, tick, ends), b.exponent)
+  number.at_most_when_lined_up(a, b, unit)
+  number.at_most_when_lined_up(b, a, unit)
+  any_unit_will_do(a, tick, ends, width, unit)
+  any_unit_will_do(b, tick, ends, width, unit)
+  any_unit_will_do(tick, a, ends, width, unit)
+  any_unit_will_do(tick, b, ends, width, unit)
+}
+
+proof fn any_unit_will_do(upper: Number, lower: Number, ends: Range, width: Int, unit: Int) {
+  require unit <= lowest_exponent(upper, lower, ends)
+  claim is_half_a_pixel_above(upper, lower, ends, width)
+    == (2 * width * (upper.lined_up(unit) - lower.lined_up(unit))
+      >= ends.high.lined_up(unit) - ends.low.lined_up(unit))
+
+  lowest = lowest_exponent(upper, lower, ends)
+  upper.lines_up_further(lowest, unit)
+  lower.lines_up_further(lowest, unit)
+  ends.low.lines_up_further(lowest, unit)
+  ends.high.lines_up_further(lowest, unit)
+}
+
 // Returns none if the C module's ticks don't make a scale: there are too few, they're all at one
 // value, or a float overflowed or vanished.
 pub fn OldAxis.of(chart: Chart) -> OldAxis? {
+  claim if result is some(axis) { axis.has_a_scale() }
+
   (low, high) = chart.floats
   found = match chart.scale {
     :linear => FloatTicks.linear(low, high, chart.width)
@@ -34,12 +88,20 @@ pub fn OldAxis.of(chart: Chart) -> OldAxis? {
 
 // The numbers that a reader sees, which may not be where the ticks are.
 pub fn OldAxis.printed_values(self) -> List<Number> {
+  claim result.size == @labels.size
+  claim every i in 0..@labels.size { Number.read(@labels[i]) == some(result[i]) }
+  claim every i in 0..@labels.size { denotes(@labels[i], result[i]) }
+
   @labels.map(label => Number.read(label) else panic("C prints a finite float as a number"))
 }
 
 // Whether one value is drawn at least half a pixel above another. A smaller error doesn't show on
 // the chart. Nothing here divides, so a distance of exactly half a pixel isn't rounded away.
 fn OldAxis.is_visibly_above(self, chart: Chart, upper: Number, lower: Number) -> Bool {
+  claim if chart.scale is :linear {
+    result == is_half_a_pixel_above(upper, lower, @ends, chart.width)
+  }
+
   (low, high) = (@ends.low, @ends.high)
   half_pixels = 2 * chart.width
   if chart.scale is :log {
@@ -53,6 +115,13 @@ fn OldAxis.is_visibly_above(self, chart: Chart, upper: Number, lower: Number) ->
 }
 
 fn OldAxis.has_wrong_label(self, chart: Chart) -> Bool {
+  proved require @has_a_scale()
+  claim if chart.scale is :linear {
+    result == any i in 0..@ticks.size {
+      is_half_a_pixel_apart(@printed_values()[i], @ticks[i], @ends, chart.width)
+    }
+  }
+
   for i, printed in @printed_values() {
     if @is_visibly_above(chart, printed, @ticks[i]) { return true }
     if @is_visibly_above(chart, @ticks[i], printed) { return true }
@@ -62,6 +131,26 @@ fn OldAxis.has_wrong_label(self, chart: Chart) -> Bool {
 }
 
 pub fn OldAxis.faults(self, chart: Chart) -> List<Fault> {
+  proved require @has_a_scale()
+  claim result.has(:repeated_labels) == any i in 0..@labels.size {
+    any j in 0..i { @labels[i] == @labels[j] }
+  }
+
+  claim result.has(:negative_zero) == any label in @labels { numerals.is_negative_zero(label) }
+  claim if chart.scale is :linear {
+    result.has(:wrong_label) == any i in 0..@ticks.size {
+      is_half_a_pixel_apart(@printed_values()[i], @ticks[i], @ends, chart.width)
+    }
+  }
+
+  claim if chart.scale is :linear {
+    result.has(:off_top) == is_half_a_pixel_above(chart.data.high, @ends.high, @ends, chart.width)
+      and result.has(:off_bottom)
+        == is_half_a_pixel_above(@ends.low, chart.data.low, @ends, chart.width)
+  }
+
+  claim not result.has(:no_axis)
+
   var faults = List<Fault>()
   if labels.has_repeat(@labels) { faults.push(:repeated_labels) }
   if @labels.any(label => labels.is_negative_zero(label)) { faults.push(:negative_zero) }
