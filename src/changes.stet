@@ -59,15 +59,14 @@ pub spec fn is_in_the_same_place(was: OldAxis, now: Axis, chart: Chart) -> Bool 
 proof fn same_labels_are_in_place(was: OldAxis, now: Axis, chart: Chart) {
   require chart.scale is :linear, was.has_a_scale(), was.labels == now.labels
   require was.faults(chart) returns _, was.faults(chart).is_empty()
-  require was.printed_values() returns _
   claim is_in_the_same_place(was, now, chart)
 
   printed = was.printed_values()
-  prove not was.faults(chart).has(:wrong_label)
   prove not was.faults(chart).has(:off_top) and not was.faults(chart).has(:off_bottom)
   prove every i in 0..now.ticks.size {
     not is_half_a_pixel_apart(now.ticks[i], was.ticks[i], was.ends, chart.width)
   } by {
+    // One label stands for both values, so neither is above the other.
     numerals.has_one_meaning(now.labels[i], printed[i], now.ticks[i])
     numerals.has_one_meaning(now.labels[i], now.ticks[i], printed[i])
     old_axis.equal_values_are_as_far(printed[i], now.ticks[i], was.ticks[i], was.ends, chart.width)

@@ -47,11 +47,7 @@ fn scientific_label(value: Number) -> Text {
   claim says_exactly(result, value)
 
   digits = value.coefficient.magnitude.decimal()
-  proof decimal_back(value.coefficient.magnitude.value())
-  last = digits.bytes.find_last_where(digit => digit != '0') else {
-    proof numerals.trailing_zeros_scale(digits, 0)
-    return numeral(false, "0", "", 0)
-  }
+  last = digits.bytes.find_last_where(digit => digit != '0') else return numeral(false, "0", "", 0)
 
   proof numerals.trailing_zeros_scale(digits, last + 1)
   prove digits.bytes[..1] + digits.bytes[1..last + 1] == digits.bytes[..last + 1]

@@ -43,11 +43,6 @@ pub proof fn zero_is_a_tick(ticks: [Number]) {
   }
 }
 
-proof fn multiple_has_no_remainder(step: Int, count: Int) {
-  require step > 0
-  claim step * count % step == 0
-}
-
 // Returns the multiples of the step from the last at or below the data to the first at or above it.
 fn multiples_around(data: Range, step: Number) -> List<Number> {
   require step.is_positive()
@@ -70,12 +65,7 @@ fn multiples_around(data: Range, step: Number) -> List<Number> {
   ticks = List.filled_by(intervals + 1, i => step.times(first.add_int(i)))
 
   // Each tick is a multiple of the step, and neighbors are one step apart.
-  prove every i in 0..ticks.size {
-    ticks[i].coefficient.value() % step.coefficient.value() == 0
-  } by {
-    multiple_has_no_remainder(step.coefficient.value(), first.value() + i)
-  }
-
+  prove every i in 0..ticks.size { ticks[i].coefficient.value() % step.coefficient.value() == 0 }
   prove ticks[1].coefficient.value() - ticks[0].coefficient.value() == step.coefficient.value()
 
   // The first and last ticks are those multiples of the step.
@@ -112,7 +102,9 @@ pub fn proposals(data: Range) -> List<Proposal> {
 
   // These steps are longer than all of the data, for an axis with very little room. The first is
   // always proposed, and the others help when the data lies across one of its ticks.
-  for round in Step.all {
+  for i, round in Step.all {
+    invariant i == 0 or found.size > 0  // The prover finds this too, but slowly.
+
     step = Number(round.coefficient, magnitude + 1 + round.exponent)
     if round is :one or (span.ratio(step) is some(intervals) and intervals >= min_intervals) {
       found.push(Proposal { ticks: multiples_around(data, step), roundness_cost: round.cost })

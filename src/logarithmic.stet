@@ -1,5 +1,4 @@
 // Proposes ticks for a logarithmic axis.
-import big
 import ./linear
 import ./number { Number, at_most, rises }
 import ./scale { Proposal, Range, includes, max_intervals }
@@ -26,13 +25,12 @@ proof fn Ladder.next_rung_is_higher(self, index: Int) {
     not at_most(upper, lower)
   }
 
+  // The next rung has the next digit, or else it's in a higher decade.
   size = @digits.size
   if index.floor_mod(size) + 1 < size {
     prove (index + 1).floor_div(size) == index.floor_div(size)
-    prove (index + 1).floor_mod(size) == index.floor_mod(size) + 1
   } else {
     prove (index + 1).floor_div(size) == index.floor_div(size) + 1
-    prove big.power(10, @stride) >= 10
   }
 }
 

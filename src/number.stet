@@ -59,6 +59,8 @@ pub proof fn later_is_greater(values: [Number], earlier: Int, later: Int) {
     later_is_greater(values, earlier, later - 1)
     (a, b, c) = (values[earlier], values[later - 1], values[later])
     low = min(a.exponent, min(b.exponent, c.exponent))
+
+    // At one exponent the three are whole numbers, where a < b < c gives a < c.
     at_most_when_lined_up(b, a, low)
     at_most_when_lined_up(c, b, low)
     at_most_when_lined_up(c, a, low)

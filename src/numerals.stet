@@ -59,10 +59,7 @@ pub proof fn trailing_zeros_scale(digits: [u8], kept: Int) {
   claim value_of_digits(digits, 10)
     == value_of_digits(digits[..kept], 10) * big.power(10, digits.size - kept)
 
-  if kept < digits.size {
-    trailing_zeros_scale(digits[..digits.size - 1], kept)
-    prove digits[..digits.size - 1][..kept] == digits[..kept]
-  }
+  if kept < digits.size { trailing_zeros_scale(digits[..digits.size - 1], kept) }
 }
 
 pub proof fn leading_zeros_add_nothing(count: Int, digits: [u8]) {
@@ -95,19 +92,16 @@ pub proof fn parts_read_back(text: [u8], has_minus: Bool, whole: [u8], fraction:
     exponent: power - fraction.size,
   })
 
+  // The only `e` is the one before the power, and the only point is the one before the fraction.
   unsigned = mantissa_of(false, whole, fraction)
   mantissa = mantissa_of(has_minus, whole, fraction)
-  int_reads_back(power, 0)
   prove every c in signed_decimal(power) { c == '-' or '0' <= c <= '9' }
   prove every c in mantissa { c == '-' or c == '.' or '0' <= c <= '9' }
-  prove text.map(c => c.lower_ascii()) == text
   prove text.find('e') == if power == 0 { none } else { some(mantissa.size) }
   prove text.cut('e').0 == mantissa
   prove text.cut('e').1 == if power == 0 { none } else { some(signed_decimal(power)[..]) }
   prove mantissa.starts_with("-") == has_minus and not mantissa.starts_with("+")
   prove mantissa[Int(has_minus)..] == unsigned
-  prove unsigned.find('.') == if fraction.size == 0 { none } else { some(whole.size) }
   prove unsigned.cut('.').0 == whole
   prove (unsigned.cut('.').1 else []) == fraction
-  prove is_digits(whole + fraction)
 }

@@ -150,6 +150,7 @@ pub fn OldAxis.faults(self, chart: Chart) -> List<Fault> {
   }
 
   claim not result.has(:no_axis)
+  claim @printed_values() returns _
 
   var faults = List<Fault>()
   if labels.has_repeat(@labels) { faults.push(:repeated_labels) }
