@@ -41,3 +41,8 @@ expect_text out " 1.${zeros}0"
 test "$(grep -cF " 1.${zeros}1" out)" = 2  # It's in the data's line, and is the last label.
 
 expect_exit 2 "$PROGRAM" --unknown
+
+if [ -w /dev/full ]; then
+  expect_exit 3 sh -c '"$PROGRAM" in > /dev/full'
+  expect_text err 'the output is incomplete'
+fi
