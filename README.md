@@ -39,18 +39,27 @@ It exits with 0, with 1 if an axis was refused, with 2 if a row or the input cou
 
 ## What's proved
 These hold for every axis that's chosen, whatever widths the C module reports:
-- The first tick is at or below the smallest value, and the last is at or above the largest.
-- The ticks of a linear axis rise by exactly the same decimal step.
+- The first tick is at or below the smallest value, and the last is at or above the largest. Those values are exactly the decimals in the chart's `min` and `max` cells.
+- Each tick is greater than the one before it, on both scales.
+- No two ticks have the same label. Each label stands for exactly its tick's value, and is never a negative zero. src/numerals.stet defines what a label stands for, apart from the code that writes it.
+- The ticks of a linear axis rise by exactly the same decimal step. That step is 1, 2, 2.5 or 5 times a power of ten, and every tick is a multiple of it, so an axis that crosses zero has a tick there.
 - An axis is refused if it's logarithmic and the data includes zero or a negative value, and in no other case. Every tick of a logarithmic axis is positive.
-- A chart is reported as the same exactly when its old and new labels are identical and no fault was found in the old axis. Finding those faults is only tested.
 
-## What's checked at run time
-No two ticks have the same label, and each label reads back as exactly its tick's value and isn't a negative zero. That's checked for every axis before it's used, and the program would stop rather than show one that fails.
+These hold for every comparison, whatever ticks the C module reports:
+- A chart is reported as the same exactly when its old and new labels are identical and no fault was found in the old axis. It's reported as fixed exactly when a fault was found and it isn't refused.
+- Repeated labels and a negative zero are found exactly when the old axis has them.
+- On a linear axis, a misplaced label or data that runs off the scale is found exactly when it's out by half a pixel or more. So if a linear chart is the same, each old tick is within half a pixel of the new one's value, and the data overhangs the old axis by less than that. On a logarithmic axis these distances use floats, and are only tested.
+
+The proofs end at the axes and the comparison, before anything is printed. They're about runs that finish: that the program never stops with a panic is only tested. None of the rules above depends on a check at run time.
 
 ## What's only tested
-- Reading the CSV and its numbers, which the proofs start from, and printing the drawings and the summary.
-- That choosing always finishes with an axis, that logarithmic ticks rise, and which axis looks best. The weighing uses floats, but a tick's value never comes from one.
-- Telling rescaled, respaced and relabeled apart.
+- Splitting the CSV into cells, reading the scale and the width, and turning the C module's floats into decimals.
+- Printing the report, including that each label is drawn under its own tick.
+- That labels keep 8 pixels apart or the report says that they're crowded, and that no other allowed axis would fit better. The gaps are measured in floats, though a tick's value never comes from one.
+- Which axis looks best, the patterns that logarithmic ticks follow, and the ticks for flat data.
+- Telling rescaled, respaced and relabeled apart, and when the old module has no usable axis.
 - All of the C code, which runs in a sandbox.
 
-test/rules.py also checks the rules on what the built program prints for over 20,000 charts, using Python's exact fractions.
+Two scripts check what the built program prints, using Python's exact fractions, and floats for logarithms. They call the C module themselves, so they need `cc`.
+- test/rules.py checks the ticks, both drawings, the old axis's faults and the change, for over 30,000 charts.
+- test/spacing.py measures the labels of 20,000 charts, and tries the other allowed axes for each crowded one.
