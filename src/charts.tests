@@ -42,3 +42,8 @@ test "text that isn't a table of charts is a failure" {
   expect read("") fails MissingColumn { name: "name" }
   expect read("name,scale,min,max\na,log,1\n") fails csv.ParseError { line: 2, .. }
 }
+
+test "columns that aren't used may share a name" {
+  saved = read("name,note,scale,min,max,{each("note", " Note")}\na,x,log,1,2,y\n")
+  expect saved == read("name,scale,min,max\na,log,1,2\n")
+}
