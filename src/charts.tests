@@ -47,3 +47,33 @@ test "columns that aren't used may share a name" {
   saved = read("name,note,scale,min,max,{each("note", " Note")}\na,x,log,1,2,y\n")
   expect saved == read("name,scale,min,max\na,log,1,2\n")
 }
+
+type OtherName = note | owner | minimum
+data OtherColumn { name: OtherName?, is_upper_case: Bool, place: u8, value: i8 }
+
+test "other columns make no difference, wherever they are" (others: List<OtherColumn>) {
+  var names: List<Text> = ["name", "scale", "min", "max", "width"]
+  var cells: List<Text> = ["a", "log", "1", "2", "300"]
+  plain = read("{names.join(",")}\n{cells.join(",")}")
+  for other in others {
+    name = other.name?.name else ""
+    at = Int(other.place) % (names.size + 1)
+    names.insert(at, if other.is_upper_case { name.upper_ascii() } else { name })
+    cells.insert(at, "{other.value}")
+  }
+
+  expect plain.charts.size == 1
+  expect read("{names.join(",")}\n{cells.join(",")}") == plain
+}
+
+test "a column that's used can't be there twice" {
+  expect read(
+    "name,scale,min,max,width,{each("name", "scale", "min", " Max", "WIDTH")}\n"
+  ) fails csv.ParseError { line: 1, kind: :duplicate_column }
+}
+
+test "a row needs a cell for each column, and no more" {
+  expect read(
+    "name,scale,min,max,note\n{each("a,log,1,2", "a,log,1,2,000,x")}\n"
+  ) fails csv.ParseError { line: 2, kind: :wrong_cell_count }
+}
