@@ -22,5 +22,5 @@
 - An old axis isn't at fault for a misplaced label or an overhang of less than half a pixel. Its ticks are taken to be at the shortest decimals that give their floats.
 - A drawing is the same length whatever the chart's width, so its labels may take several lines where the real ones fit on one.
 - A row with a wrong value, or with min above max, is named on standard error, and the other rows are still compared. Malformed CSV stops the run before any report.
-- Column names and scales may be in either case, spaces around a cell are dropped, and other columns are ignored.
+- Column names and scales may be in either case, spaces around a cell are dropped, and other columns are ignored, even if they share a name. A column that's used can only be there once.
 - Control characters in a chart's name are shown as U+FFFD.

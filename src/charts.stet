@@ -6,7 +6,6 @@ import ./numerals { denotes }
 import ./scale { Range, Scale }
 
 const default_width: Width = 400
-const required_columns: List<Text> = ["name", "scale", "min", "max"]
 
 // `floats` has the ends of the data as the C module gets them.
 pub data Chart { name: Text, scale: Scale, data: Range, floats: (F64, F64), width: Width }
@@ -35,39 +34,64 @@ fn read_width(text: Str) -> Width? {
   if text.is_empty() { default_width } else { Width.of(try text.to_int()) }
 }
 
-fn cell(row: csv.Reader, column: Str) -> Text {
-  (row.get(column) else panic("the header has the required columns")).trim()
+// Where each of a chart's cells is in a row.
+data Columns { name: Size, scale: Size, min: Size, max: Size, width: Size? }
+
+// Only a column that's looked for has to have a name of its own.
+fn find_column(header: csv.Reader, name: Str) -> Size? {
+  names = header.row.map(heading => heading.trim().lower_ascii())
+  if names.count(other => other == name) > 1 {
+    fail csv.ParseError { line: header.line, kind: :duplicate_column }
+  }
+
+  names.find(name)
 }
 
-fn read_chart(row: csv.Reader) -> Chart {
-  claim if succeeds { denotes(cell(row, "min"), result.data.low) }
-  claim if succeeds { denotes(cell(row, "max"), result.data.high) }
+fn required_column(header: csv.Reader, name: Str) -> Size {
+  find_column(header, name) else fail MissingColumn { name }
+}
 
-  scale = Scale.from_name(cell(row, "scale").lower_ascii()) else fail Mistake.bad_scale
-  (low, low_float) = read_value(cell(row, "min")) else fail Mistake.bad_min
-  (high, high_float) = read_value(cell(row, "max")) else fail Mistake.bad_max
+fn Columns.of(header: csv.Reader) -> Columns {
+  Columns {
+    name: required_column(header, "name"),
+    scale: required_column(header, "scale"),
+    min: required_column(header, "min"),
+    max: required_column(header, "max"),
+    width: find_column(header, "width"),
+  }
+}
+
+fn read_chart(row: [Text], columns: Columns) -> Chart {
+  claim if succeeds { denotes(row[columns.min].trim(), result.data.low) }
+  claim if succeeds { denotes(row[columns.max].trim(), result.data.high) }
+
+  scale = Scale.from_name(row[columns.scale].trim().lower_ascii()) else fail Mistake.bad_scale
+  (low, low_float) = read_value(row[columns.min].trim()) else fail Mistake.bad_min
+  (high, high_float) = read_value(row[columns.max].trim()) else fail Mistake.bad_max
   if low.compare(high) > 0 { fail Mistake.reversed }
-  width = read_width((row.get("width") else "").trim()) else fail Mistake.bad_width
+  width_cell = if columns.width is some(column) { row[column].trim() } else { "" }
   Chart {
-    name: cell(row, "name"),
+    name: row[columns.name].trim(),
     scale,
     data: Range { low, high },
     floats: (low_float, high_float),
-    width,
+    width: read_width(width_cell) else fail Mistake.bad_width,
   }
 }
 
 // A row with a wrong value is set aside, but text that isn't a table of charts is a failure.
 pub fn read(text: Str) -> Saved {
-  var rows = csv.named_reader(text, ',')
-  rows.rename_columns(name => name.trim().lower_ascii())
-  for name in required_columns {
-    if not rows.names.has(name) { fail MissingColumn { name } }
-  }
+  var rows = csv.reader(text, ',')
+  if not rows.next() { fail MissingColumn { name: "name" } }
+  (columns, column_count) = (Columns.of(rows), rows.row.size)
 
   var saved = Saved { charts: [], bad_rows: [] }
   while rows.next() {
-    chart = read_chart(rows) catch mistake {
+    if rows.row.size != column_count {
+      fail csv.ParseError { line: rows.line, kind: :wrong_cell_count }
+    }
+
+    chart = read_chart(rows.row, columns) catch mistake {
       saved.bad_rows.push(BadRow { line: rows.line, mistake })
       continue
     }
