@@ -77,3 +77,17 @@ test "a row needs a cell for each column, and no more" {
     "name,scale,min,max,note\n{each("a,log,1,2", "a,log,1,2,000,x")}\n"
   ) fails csv.ParseError { line: 2, kind: :wrong_cell_count }
 }
+
+test "spaces around a quoted cell are dropped too" {
+  (start, before, after) = (each("", "\u{feff}"), each("", " ", "\t"), each("", "  "))
+  header = "{start}{before}\"name\"{after},scale,min,max"
+  row = "{before}\"a, b\"{after},log,1,{before}\"2\"{after}"
+  expect read("{header}\n{row}{each("", "\n", "\r\n")}")
+    == read("name,scale,min,max\n\"a, b\",log,1,2")
+}
+
+test "other text beside a quote is still malformed, and lines are counted as written" {
+  expect read(
+    "name,scale,min,max\n \"a\nb\" ,log,1,2\n{each(`a "b"`, `"a" b`)},log,1,2\n"
+  ) fails csv.ParseError { line: 4, .. }
+}
