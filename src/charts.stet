@@ -81,7 +81,8 @@ fn read_chart(row: [Text], columns: Columns) -> Chart {
 
 // A row with a wrong value is set aside, but text that isn't a table of charts is a failure.
 pub fn read(text: Str) -> Saved {
-  var rows = csv.reader(text, ',')
+  strict = csv.repair(text, ',', csv.Leniency { trim_around_quotes: true })
+  var rows = csv.reader(strict, ',')
   if not rows.next() { fail MissingColumn { name: "name" } }
   (columns, column_count) = (Columns.of(rows), rows.row.size)
 
