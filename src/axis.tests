@@ -49,6 +49,19 @@ test "labels may be exactly 8 pixels apart, but no closer" {
   expect choose(:linear, range("0", "20"), 16).is_crowded
 }
 
+test "labels that are exactly 8 pixels apart fit when there are ten intervals too" {
+  // Most of these labels are 60 pixels wide.
+  data = range("2000000000", "2000000010")
+  expect choose(:linear, data, 680).ticks.size == 11
+  expect choose(:linear, data, 679).ticks.size == 6
+}
+
+test "exactly three quarters of an axis may be unused, if that lets the labels fit" {
+  expect chosen(:linear, "9", "14", 18) == "0 20"
+  expect chosen(:log, "7e39", "7e64", 45) == "1 1e100"
+  expect choose(:log, range("7.1e39", "7e64"), 45).is_crowded
+}
+
 test "the data isn't squeezed to make room for labels" {
   expect chosen(:log, "1.000000001", "1.000000002", 30) == "1.000000001 1.000000002"
 }
