@@ -29,7 +29,9 @@ def count_overlaps(chart, axis):
 
 
 def waste(chart, ticks):
-    return 1 - (position(chart.scale, ticks, chart.high) - position(chart.scale, ticks, chart.low))
+    """Slides the data to the start of the axis, so that a whole number of decades stays exact."""
+    end = ticks[0] * chart.high / chart.low if chart.scale == "log" else ticks[0] + chart.high - chart.low
+    return 1 - position(chart.scale, ticks, end)
 
 
 def labeled(values):
@@ -87,9 +89,14 @@ def check(chart, entry):
     return [(chart.scale, entry.is_crowded)]
 
 
-rows = [everyday_chart() for _ in range(15_000)]
-rows += [(rng.choice(["linear", "log"]), *random_range(), rng.randint(1, 900)) for _ in range(5_000)]
-counts, _ = run(rows, check)
+def main():
+    rows = [everyday_chart() for _ in range(15_000)]
+    rows += [(rng.choice(["linear", "log"]), *random_range(), rng.randint(1, 900)) for _ in range(5_000)]
+    counts, _ = run(rows, check)
 
-# Both scales had many crowded charts and many others.
-assert len(counts) == 4 and min(counts.values()) >= 100, counts
+    # Both scales had many crowded charts and many others.
+    assert len(counts) == 4 and min(counts.values()) >= 100, counts
+
+
+if __name__ == "__main__":
+    main()
