@@ -5,19 +5,19 @@ import ./linear
 import ./logarithmic
 import ./number { Number, rises }
 import ./numerals { says_exactly }
-import ./scale { Proposal, Range, Scale, includes }
+import ./scale { Proposal, Range, Scale, Share, includes }
 
 const ideal_gap_pixels = 80.0
 const fewest_ideal_intervals = 2.0
 const most_ideal_intervals = 10.0
-const pixels_between_labels = 8.0
+const pixels_between_labels = 8
 
 // These are on the scale of the roundness costs, where a step of 2.5 costs 0.3 more than one of 1.
 const cost_of_doubled_gap = 0.5
 const cost_of_empty_axis = 2.0
 
-// Wasting more of the axis than this is worse than letting labels overlap.
-const tolerable_waste = 0.75
+// Squeezing the data into less of the axis than this is worse than letting labels overlap.
+const least_share_for_data = Share { parts: 1, out_of: 4 }
 
 // The data includes zero or a negative value, which have no place on a logarithmic axis.
 pub data NotPositive {}
@@ -51,18 +51,19 @@ fn Axis.new(take ticks: List<Number>, is_crowded: Bool) -> Axis {
   Axis { ticks, labels: written, is_crowded }
 }
 
-type Rating { waste: F64, overlaps: Int, cost: F64 }
+type Rating { is_wasteful: Bool, overlaps: Int, cost: F64 }
 
 // The lowest is the best.
-fn Rating.rank(self) -> (Bool, Int, F64) { (@waste > tolerable_waste, @overlaps, @cost) }
+fn Rating.rank(self) -> (Bool, Int, F64) { (@is_wasteful, @overlaps, @cost) }
 
 // Counts the neighboring labels that are too close, when each is centered on its tick.
-fn count_overlaps(ticks: [Number], pixels: [F64]) -> Int {
+fn count_overlaps(ticks: [Number], scale: Scale, width: Width) -> Int {
+  ends = Range.of_ticks(ticks)
   widths = Font.label_widths(labels.write(ticks))
   var overlaps = 0
   for i in 1..ticks.size {
-    needed = F64(widths[i - 1] + widths[i]) / 2.0 + pixels_between_labels
-    if pixels[i] - pixels[i - 1] < needed { overlaps += 1 }
+    needed = Share.half_pixels(widths[i - 1] + widths[i] + 2 * pixels_between_labels, width)
+    if not scale.is_above_by(ends, ticks[i], ticks[i - 1], needed) { overlaps += 1 }
   }
 
   overlaps
@@ -84,7 +85,8 @@ fn rate(proposal: Proposal, scale: Scale, data: Range, width: Width) -> Rating {
   cost = proposal.roundness_cost
     + spacing_error(pixels, F64(width)) * cost_of_doubled_gap
     + waste * cost_of_empty_axis
-  Rating { waste, overlaps: count_overlaps(ticks, pixels), cost }
+  is_wasteful = not scale.is_above_by(ends, data.high, data.low, least_share_for_data)
+  Rating { is_wasteful, overlaps: count_overlaps(ticks, scale, width), cost }
 }
 
 pub fn choose(scale: Scale, data: Range, width: Width) -> Axis {

@@ -4,7 +4,7 @@ import ./labels
 import ./legacy { FloatTicks }
 import ./number { Number, at_most }
 import ./numerals { denotes }
-import ./scale { Range, log10 }
+import ./scale { Range, Share, lowest_exponent }
 
 pub data OldAxis { ticks: List<Number>, labels: List<Text>, ends: Range }
 
@@ -24,10 +24,6 @@ pub table Fault   | description: Str {
   wrong_label     | "label doesn't match its tick"
   off_top         | "data runs off the top"
   off_bottom      | "data runs off the bottom"
-}
-
-spec fn lowest_exponent(a: Number, b: Number, ends: Range) -> Int {
-  min(min(a.exponent, b.exponent), min(ends.low.exponent, ends.high.exponent))
 }
 
 // Whether a linear axis with these ends draws `upper` at least half a pixel above `lower`.
@@ -96,22 +92,13 @@ pub fn OldAxis.printed_values(self) -> List<Number> {
 }
 
 // Whether one value is drawn at least half a pixel above another. A smaller error doesn't show on
-// the chart. Nothing here divides, so a distance of exactly half a pixel isn't rounded away.
+// the chart.
 fn OldAxis.is_visibly_above(self, chart: Chart, upper: Number, lower: Number) -> Bool {
   claim if chart.scale is :linear {
     result == is_half_a_pixel_above(upper, lower, @ends, chart.width)
   }
 
-  (low, high) = (@ends.low, @ends.high)
-  half_pixels = 2 * chart.width
-  if chart.scale is :log {
-    return (log10(upper) - log10(lower)) * F64(half_pixels) >= log10(high) - log10(low)
-  }
-
-  exponent = min(min(upper.exponent, lower.exponent), min(low.exponent, high.exponent))
-  distance = upper.line_up(exponent).sub(lower.line_up(exponent))
-  length = high.line_up(exponent).sub(low.line_up(exponent))
-  distance.mul_int(half_pixels).compare(length) >= 0
+  chart.scale.is_above_by(@ends, upper, lower, Share.half_pixels(1, chart.width))
 }
 
 fn OldAxis.has_wrong_label(self, chart: Chart) -> Bool {

@@ -1,4 +1,5 @@
 // Ranges of values, and where a value falls along one.
+import ./legacy { Width }
 import ./number { Number, at_most }
 
 pub table Scale | title: Str {
@@ -28,13 +29,15 @@ pub spec fn includes(ticks: [Number], data: Range) -> Bool {
   ticks.size >= 2 and at_most(ticks[0], data.low) and at_most(data.high, ticks[ticks.size - 1])
 }
 
-// The logarithm of a number, which may be beyond any float. It's exact for a power of ten, and
-// infinitely low for zero or a negative number.
-pub fn log10(value: Number) -> F64 {
-  if not value.is_positive() { return -F64.infinity() }
-  magnitude = value.magnitude()
-  leading = value.ratio(Number(1, magnitude)) else panic("this is between 1 and 10")
-  leading.log10() + F64(magnitude)
+// The logarithm of upper / lower, which may be beyond any float. It's exact if that's a power of
+// ten. Zero and negative numbers are infinitely far below the others.
+fn decades_above(upper: Number, lower: Number) -> F64 {
+  if not upper.is_positive() { return -F64.infinity() }
+  if not lower.is_positive() { return F64.infinity() }
+  whole = upper.magnitude() - lower.magnitude()
+  shifted = Number { ..lower, exponent: lower.exponent + whole }
+  rest = upper.ratio(shifted) else panic("this is between 0.1 and 10")
+  rest.log10() + F64(whole)
 }
 
 // Whether a logarithmic scale bends too little over this range to move a tick. Floats can't tell
@@ -42,16 +45,48 @@ pub fn log10(value: Number) -> F64 {
 fn Range.is_nearly_straight(self) -> Bool { @span().magnitude() < @low.magnitude() - 6 }
 
 // Returns where a value is on an axis, from 0 at its low end to 1 at its high end. A value that's
-// off the axis is beyond those, and may be infinitely far. This is for layout, and never gives a
-// tick its value.
+// off the axis is beyond those, and may be infinitely far. It's rounded, so to test a distance
+// against a limit, use `is_above_by`.
 pub fn Scale.position(self, axis: Range, value: Number) -> F64 {
   require not axis.is_flat()
 
   if self is :log and not axis.is_nearly_straight() {
-    start = log10(axis.low)
-    return (log10(value) - start) / (log10(axis.high) - start)
+    return decades_above(value, axis.low) / decades_above(axis.high, axis.low)
   }
 
   offset = value.minus(axis.low)
   offset.ratio(axis.span()) else if offset.is_positive() { F64.infinity() } else { -F64.infinity() }
+}
+
+// An exact fraction of an axis's length.
+pub data Share { parts: Int, out_of: Int }
+
+pub fn Share.half_pixels(count: Int, width: Width) -> Share {
+  Share { parts: count, out_of: 2 * width }
+}
+
+pub spec fn lowest_exponent(a: Number, b: Number, ends: Range) -> Int {
+  min(min(a.exponent, b.exponent), min(ends.low.exponent, ends.high.exponent))
+}
+
+// Whether `upper` is drawn at least this share of the axis above `lower`. A distance that's exactly
+// at the limit isn't rounded away, if the axis is linear or it's a whole number of decades.
+pub fn Scale.is_above_by(self, axis: Range, upper: Number, lower: Number, share: Share) -> Bool {
+  spec unit = lowest_exponent(upper, lower, axis)
+  claim if self is :linear {
+    result
+      == (share.out_of * (upper.lined_up(unit) - lower.lined_up(unit))
+        >= share.parts * (axis.high.lined_up(unit) - axis.low.lined_up(unit)))
+  }
+
+  (low, high) = (axis.low, axis.high)
+  if self is :log and not axis.is_nearly_straight() {
+    return decades_above(upper, lower) * F64(share.out_of)
+      >= decades_above(high, low) * F64(share.parts)
+  }
+
+  exponent = min(min(upper.exponent, lower.exponent), min(low.exponent, high.exponent))
+  distance = upper.line_up(exponent).sub(lower.line_up(exponent))
+  length = high.line_up(exponent).sub(low.line_up(exponent))
+  distance.mul_int(share.out_of).compare(length.mul_int(share.parts)) >= 0
 }
