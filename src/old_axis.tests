@@ -23,6 +23,13 @@ test "an error of less than half a pixel isn't a fault" {
   expect faults_of("linear,0,1.00000000000000000001,400") == ""
 }
 
+test "data that ends at the last tick doesn't run off the scale, however it's written" {
+  // These are all one float, which is also the last tick.
+  high = each("1700000000000004096", "1.700000000000004e18", "1700000000000004200")
+  expect faults_of("linear,1700000000000002048,{high},400") == "repeated_labels wrong_label"
+  expect faults_of("linear,-{high},-1700000000000002048,400") == "repeated_labels wrong_label"
+}
+
 // The faults of an axis from 0 to 10, whose middle tick is at 5, at one pixel to a hundredth.
 fn faults_with(low: Str, high: Str, middle_label: Str) -> List<Fault> {
   drawn = OldAxis {
