@@ -60,6 +60,14 @@ def everyday_chart():
     return (rng.choice(["linear", "linear", "log"]), *ends, width)
 
 
+def chart_of_few_floats():
+    """Returns a chart so narrow that the gaps between floats show, written in one of three ways."""
+    low = rng.uniform(-10, 10) * 10.0 ** rng.randint(-20, 25)
+    gap = math.ulp(low)
+    write = rng.choice([repr, Decimal, lambda end: Decimal(end) + Decimal(gap) * rng.randint(-4, 4) / 10])
+    return "linear", str(write(low)), str(write(low + gap * rng.randint(1, 60))), rng.choice(WIDTHS)
+
+
 def log10(ratio):
     """Returns a fraction for a power of ten, and otherwise a float."""
     top, bottom = ratio.as_integer_ratio()
@@ -146,6 +154,13 @@ def faults_in(chart, old):
     return [fault for fault, is_there in faults.items() if is_there]
 
 
+def check_overhang_is_real(chart, old, bar):
+    """Today's chart is drawn from floats, so its bar can only pass an end if the floats do."""
+    low, high = chart.floats
+    assert "<<" not in bar or low < float(old.ticks[0]), "the data doesn't run off the bottom"
+    assert ">>" not in bar or high > float(old.ticks[-1]), "the data doesn't run off the top"
+
+
 def magnitude(value):
     """Returns the power of ten of a positive decimal's first digit."""
     return (Decimal(value.numerator) / value.denominator).adjusted()
@@ -218,9 +233,11 @@ def check(chart, entry):
     """Checks one chart's part of the report, and returns its change and its old axis's faults."""
     change, reason, _, old_drawing, new_drawing = entry
     old = old_axis(chart)
-    faults = faults_in(chart, old)
+    rounded = chart._replace(low=Fraction(repr(chart.floats[0])), high=Fraction(repr(chart.floats[1])))
+    faults = faults_in(rounded, old)
     if old:
-        check_drawing(old_drawing, chart, old, faults)
+        check_overhang_is_real(chart, old, old_drawing[0])
+        check_drawing(old_drawing, rounded, old, faults)
     else:
         assert old_drawing == ["  old     no usable axis"]
 
@@ -263,6 +280,7 @@ def main():
     rows = [(scale, *ends, width) for ends in ranges for scale in ["linear", "log"] for width in WIDTHS]
     rows += [(rng.choice(["linear", "log"]), *random_range(), rng.choice(WIDTHS)) for _ in range(20_000)]
     rows += [everyday_chart() for _ in range(10_000)]
+    rows += [chart_of_few_floats() for _ in range(1000)]
     counts, summary = run(rows, check)
 
     # Each of the six changes and the six faults was seen many times, so no check passed by default.
