@@ -19,7 +19,7 @@
 - Labels keep 8 pixels apart, unless every axis that allows that would leave more than three quarters of its length unused. Then the axis with the fewest overlaps is used, and the report says that it's crowded.
 - If min equals max, the axis goes past that value on both sides. On a linear axis it goes by one in the last digit that isn't zero, however the value was written. So 5.37 gets 5.36, 5.37, 5.38; 100 gets 0, 100, 200; and 5.00 gets 4, 5, 6. Zero gets -1, 0, 1.
 - An axis is written in scientific notation when that shortens its longest label by five characters or more.
-- An old axis isn't at fault for a misplaced label or an overhang of less than half a pixel. Its ticks are taken to be at the shortest decimals that give their floats.
+- An old axis isn't at fault for a misplaced label or an overhang of less than half a pixel. It only has floats, so its ticks and its bar's ends are taken to be at the shortest decimals that give theirs.
 - A drawing is the same length whatever the chart's width, so its labels may take several lines where the real ones fit on one.
 - A row with a wrong value, or with min above max, is named on standard error, and the other rows are still compared. Malformed CSV stops the run before any report.
 - Column names and scales may be in either case, spaces around a cell are dropped, and other columns are ignored, even if they share a name. A column that's used can only be there once.

@@ -48,7 +48,7 @@ These hold for every axis that's chosen, whatever widths the C module reports:
 These hold for every comparison, whatever ticks the C module reports:
 - A chart is reported as the same exactly when its old and new labels are identical and no fault was found in the old axis. It's reported as fixed exactly when a fault was found and it isn't refused.
 - Repeated labels and a negative zero are found exactly when the old axis has them.
-- On a linear axis, a misplaced label or data that runs off the scale is found exactly when it's out by half a pixel or more. So if a linear chart is the same, each old tick is within half a pixel of the new one's value, and the data overhangs the old axis by less than that. On a logarithmic axis these distances use floats, and are only tested.
+- On a linear axis, a misplaced label or data that runs off the scale is found exactly when it's out by half a pixel or more. That's for the data as today's chart has it, rounded to floats, and the rounding is only tested. If a linear chart is the same, each old tick is within half a pixel of the new one's value, and the exact data overhangs the old axis by less than that. On a logarithmic axis these distances use floats, and are only tested.
 
 The proofs end at the axes and the comparison, before anything is printed. They're about runs that finish: that the program never stops with a panic is only tested. None of the rules above depends on a check at run time.
 

@@ -59,10 +59,10 @@ pub spec fn is_in_the_same_place(was: OldAxis, now: Axis, chart: Chart) -> Bool 
 proof fn same_labels_are_in_place(was: OldAxis, now: Axis, chart: Chart) {
   require chart.scale is :linear, was.has_a_scale(), was.labels == now.labels
   require was.faults(chart) returns _, was.faults(chart).is_empty()
+  require includes(now.ticks, chart.data)
   claim is_in_the_same_place(was, now, chart)
 
   printed = was.printed_values()
-  prove not was.faults(chart).has(:off_top) and not was.faults(chart).has(:off_bottom)
   prove every i in 0..now.ticks.size {
     not is_half_a_pixel_apart(now.ticks[i], was.ticks[i], was.ends, chart.width)
   } by {
@@ -71,6 +71,11 @@ proof fn same_labels_are_in_place(was: OldAxis, now: Axis, chart: Chart) {
     numerals.has_one_meaning(now.labels[i], now.ticks[i], printed[i])
     old_axis.equal_values_are_as_far(printed[i], now.ticks[i], was.ticks[i], was.ends, chart.width)
   }
+
+  // The data is inside the new ends, which are near the old ones.
+  (last, data, ends, width) = (now.ticks.size - 1, chart.data, was.ends, chart.width)
+  old_axis.wider_is_still_apart(ends.high, ends.high, data.high, now.ticks[last], ends, width)
+  old_axis.wider_is_still_apart(now.ticks[0], data.low, ends.low, ends.low, ends, width)
 }
 
 pub fn compare(chart: Chart) -> Comparison {

@@ -6,7 +6,8 @@ import ./number { Number, at_most }
 import ./numerals { denotes }
 import ./scale { Range, Share, lowest_exponent }
 
-pub data OldAxis { ticks: List<Number>, labels: List<Text>, ends: Range }
+// Today's chart only has floats, so `data` is rounded in the same way as the ticks.
+pub data OldAxis { ticks: List<Number>, labels: List<Text>, ends: Range, data: Range }
 
 // Whether each tick has a label, and the scale runs up from the first tick to the last.
 pub spec fn OldAxis.has_a_scale(self) -> Bool {
@@ -51,6 +52,27 @@ pub proof fn equal_values_are_as_far(a: Number, b: Number, tick: Number, ends: R
   any_unit_will_do(tick, b, ends, width, unit)
 }
 
+// Moving two values away from each other can't bring them within half a pixel.
+pub proof fn wider_is_still_apart(
+  bottom: Number,
+  lower: Number,
+  upper: Number,
+  top: Number,
+  ends: Range,
+  width: Int,
+) {
+  require at_most(bottom, lower), at_most(upper, top), width > 0
+  claim if is_half_a_pixel_above(upper, lower, ends, width) {
+    is_half_a_pixel_above(top, bottom, ends, width)
+  }
+
+  unit = min(lowest_exponent(upper, lower, ends), lowest_exponent(top, bottom, ends))
+  number.at_most_when_lined_up(bottom, lower, unit)
+  number.at_most_when_lined_up(upper, top, unit)
+  any_unit_will_do(upper, lower, ends, width, unit)
+  any_unit_will_do(top, bottom, ends, width, unit)
+}
+
 proof fn any_unit_will_do(upper: Number, lower: Number, ends: Range, width: Int, unit: Int) {
   require unit <= lowest_exponent(upper, lower, ends)
   claim is_half_a_pixel_above(upper, lower, ends, width)
@@ -64,6 +86,9 @@ proof fn any_unit_will_do(upper: Number, lower: Number, ends: Range, width: Int,
   ends.high.lines_up_further(lowest, unit)
 }
 
+// Returns the shortest decimal that gives this float, or none if it isn't finite.
+fn decimal_of(float: F64) -> Number? { Number.read("{float}") }
+
 // Returns none if the C module's ticks don't make a scale: there are too few, they're all at one
 // value, or a float overflowed or vanished.
 pub fn OldAxis.of(chart: Chart) -> OldAxis? {
@@ -76,10 +101,17 @@ pub fn OldAxis.of(chart: Chart) -> OldAxis? {
   }
 
   var ticks = List<Number>()
-  for tick in found { ticks.push(try Number.read("{tick.value}")) }
+  for tick in found { ticks.push(try decimal_of(tick.value)) }
   (first, last) = (try ticks.first(), try ticks.last())
   if first.compare(last) >= 0 or (chart.scale is :log and not first.is_positive()) { return none }
-  OldAxis { ticks, labels: found.map(tick => tick.label), ends: Range { low: first, high: last } }
+
+  (some(bottom), some(top)) = (decimal_of(low), decimal_of(high)) else panic("data is finite")
+  OldAxis {
+    ticks,
+    labels: found.map(tick => tick.label),
+    ends: Range { low: first, high: last },
+    data: Range { low: bottom, high: top },
+  }
 }
 
 // The numbers that a reader sees, which may not be where the ticks are.
@@ -131,9 +163,8 @@ pub fn OldAxis.faults(self, chart: Chart) -> List<Fault> {
   }
 
   claim if chart.scale is :linear {
-    result.has(:off_top) == is_half_a_pixel_above(chart.data.high, @ends.high, @ends, chart.width)
-      and result.has(:off_bottom)
-        == is_half_a_pixel_above(@ends.low, chart.data.low, @ends, chart.width)
+    result.has(:off_top) == is_half_a_pixel_above(@data.high, @ends.high, @ends, chart.width)
+      and result.has(:off_bottom) == is_half_a_pixel_above(@ends.low, @data.low, @ends, chart.width)
   }
 
   claim not result.has(:no_axis)
@@ -143,7 +174,7 @@ pub fn OldAxis.faults(self, chart: Chart) -> List<Fault> {
   if labels.has_repeat(@labels) { faults.push(:repeated_labels) }
   if @labels.any(label => labels.is_negative_zero(label)) { faults.push(:negative_zero) }
   if @has_wrong_label(chart) { faults.push(:wrong_label) }
-  if @is_visibly_above(chart, chart.data.high, @ends.high) { faults.push(:off_top) }
-  if @is_visibly_above(chart, @ends.low, chart.data.low) { faults.push(:off_bottom) }
+  if @is_visibly_above(chart, @data.high, @ends.high) { faults.push(:off_top) }
+  if @is_visibly_above(chart, @ends.low, @data.low) { faults.push(:off_bottom) }
   faults
 }

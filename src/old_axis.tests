@@ -36,6 +36,7 @@ fn faults_with(low: Str, high: Str, middle_label: Str) -> List<Fault> {
     ticks: [exact("0"), exact("5"), exact("10")],
     labels: ["0", middle_label, "10"],
     ends: range("0", "10"),
+    data: range(low, high),
   }
 
   drawn.faults(chart("linear,{low},{high},1000"))

@@ -24,7 +24,7 @@ pub fn details(chart: Chart, comparison: Comparison) -> Text {
   (scale, data) = (chart.scale, chart.data)
   ends = labels.write([data.low, data.high]).join(" to ")
   before: Text = if comparison.before is some(axis) {
-    drawing.draw("old", scale, data, axis.ticks, axis.labels, comparison.faults)
+    drawing.draw("old", scale, axis.data, axis.ticks, axis.labels, comparison.faults)
   } else {
     "  old     no usable axis\n"
   }
