@@ -47,6 +47,7 @@ These hold for every axis that's chosen, whatever widths the C module reports:
 
 These hold for every comparison, whatever ticks the C module reports:
 - A chart is reported as the same exactly when its old and new labels are identical and no fault was found in the old axis. It's reported as fixed exactly when a fault was found and it isn't refused.
+- Any other chart that isn't refused is rescaled exactly when its first or last label has another value, relabeled exactly when every label keeps its value, and otherwise respaced.
 - Repeated labels and a negative zero are found exactly when the old axis has them.
 - On a linear axis, a misplaced label or data that runs off the scale is found exactly when it's out by half a pixel or more. That's for the data as today's chart has it, rounded to floats, and the rounding is only tested. If a linear chart is the same, each old tick is within half a pixel of the new one's value, and the exact data overhangs the old axis by less than that. On a logarithmic axis these distances use floats, and are only tested.
 
@@ -57,7 +58,7 @@ The proofs end at the axes and the comparison, before anything is printed. They'
 - Printing the report, including that each label is drawn under its own tick.
 - That labels keep 8 pixels apart or the report says that they're crowded, and that no other allowed axis would fit better. The gaps are measured in floats, though a tick's value never comes from one.
 - Which axis looks best, the patterns that logarithmic ticks follow, and the ticks for flat data.
-- Telling rescaled, respaced and relabeled apart, and when the old module has no usable axis.
+- Telling when the old module has no usable axis.
 - All of the C code, which runs in a sandbox.
 
 Two scripts check what the built program prints, using Python's exact fractions, and floats for logarithms. They call the C module themselves, so they need `cc`.

@@ -2,7 +2,7 @@
 import ./axis { Axis }
 import ./charts { Chart }
 import ./linear
-import ./number { Number }
+import ./number { Number, at_most }
 import ./numerals
 import ./old_axis { Fault, OldAxis, is_half_a_pixel_above, is_half_a_pixel_apart }
 import ./scale { includes }
@@ -22,10 +22,21 @@ pub data Comparison { before: OldAxis?, after: Axis?, faults: List<Fault>, chang
 
 fn is_equal(a: Number, b: Number) -> Bool { a.compare(b) == 0 }
 
+spec fn is_one_value(a: Number, b: Number) -> Bool { at_most(a, b) and at_most(b, a) }
+
+// A change is a rescaling exactly when an end moves, and a relabeling exactly when no tick does.
+pub spec fn Change.describes(self, was: [Number], now: [Number]) -> Bool {
+  if was.size == 0 or now.size == 0 { return false }
+  ends_stay = is_one_value(was[0], now[0]) and is_one_value(was[was.size - 1], now[now.size - 1])
+  ticks_stay = was.size == now.size and every i in 0..now.size { is_one_value(was[i], now[i]) }
+  (self is :rescaled) == not ends_stay and (self is :relabeled) == ticks_stay
+}
+
 // Compares two sound axes, by the numbers that a reader sees on them.
 fn difference(before: OldAxis, after: Axis) -> Change {
   claim (result is :same) == (before.labels == after.labels)
   claim result is not :refused | :fixed
+  claim result is :same or result.describes(before.printed_values(), after.ticks)
 
   if before.labels == after.labels { return :same }
 
@@ -99,6 +110,13 @@ pub fn compare(chart: Chart) -> Comparison {
     result.faults == was.faults(chart)
   } else {
     result.faults == [:no_axis]
+  }
+
+  // Any other change is named by how the ticks move.
+  claim if result.change is :rescaled | :respaced | :relabeled {
+    result.before is some(was)
+      and result.after is some(now)
+      and result.change.describes(was.printed_values(), now.ticks)
   }
 
   // The new axis is for this chart's own data and scale.
