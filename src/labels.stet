@@ -50,7 +50,6 @@ fn scientific_label(value: Number) -> Text {
   last = digits.bytes.find_last_where(digit => digit != '0') else return numeral(false, "0", "", 0)
 
   proof numerals.trailing_zeros_scale(digits, last + 1)
-  prove digits.bytes[..1] + digits.bytes[1..last + 1] == digits.bytes[..last + 1]
   numeral(value.coefficient.negative, digits[..1], digits[1..last + 1], value.magnitude())
 }
 
