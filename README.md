@@ -35,7 +35,7 @@ Each chart gets the first of these that applies:
 | relabeled | The same ticks are written differently, as in 1000000 for 1e+06. |
 | same | Nothing changes. |
 
-It exits with 0, with 1 if an axis was refused, with 2 if a row or the input couldn't be read, or with 3 if the report couldn't be written. It compares about 12,000 charts a second.
+It exits with 0, with 1 if an axis was refused, with 2 if a row or the input couldn't be read, or with 3 if the report couldn't be written. A closed pipe, as with `| head`, ends it quietly with 141. It compares about 8,000 charts a second.
 
 ## What's proved
 These hold for every axis that's chosen, whatever widths the C module reports:
@@ -48,19 +48,21 @@ These hold for every axis that's chosen, whatever widths the C module reports:
 These hold for every comparison, whatever ticks the C module reports:
 - A chart is reported as the same exactly when its old and new labels are identical and no fault was found in the old axis. It's reported as fixed exactly when a fault was found and it isn't refused.
 - Any other chart that isn't refused is rescaled exactly when its first or last label has another value, relabeled exactly when every label keeps its value, and otherwise respaced.
-- Repeated labels and a negative zero are found exactly when the old axis has them.
+- If the old axis has a usable scale, repeated labels and a negative zero are found exactly when it has them. If it has none, that's the only fault that's named.
 - On a linear axis, a misplaced label or data that runs off the scale is found exactly when it's out by half a pixel or more. That's for the data as today's chart has it, rounded to floats, and the rounding is only tested. If a linear chart is the same, each old tick is within half a pixel of the new one's value, and the exact data overhangs the old axis by less than that. On a logarithmic axis these distances use floats, and are only tested.
 
 The proofs end at the axes and the comparison, before anything is printed. They're about runs that finish: that the program never stops with a panic is only tested. None of the rules above depends on a check at run time.
 
 ## What's only tested
-- Splitting the CSV into cells, reading the scale and the width, and turning the C module's floats into decimals.
+- Splitting the CSV into cells, finding its columns, reading the scale and the width, and which rows are accepted.
+- Giving the C module each chart's values as floats, and turning its floats into decimals.
 - Printing the report, including that each label is drawn under its own tick.
-- That labels keep 8 pixels apart or the report says that they're crowded, and that no other allowed axis would fit better. The gaps are measured in floats, though a tick's value never comes from one.
+- That labels keep 8 pixels apart or the report says that they're crowded, and that no other allowed axis would fit better. On a linear axis the gaps are measured exactly. On a logarithmic one they use floats, which are exact for whole decades. A tick's value never comes from a float.
 - Which axis looks best, the patterns that logarithmic ticks follow, and the ticks for flat data.
 - Telling when the old module has no usable axis.
 - All of the C code, which runs in a sandbox.
 
-Two scripts check what the built program prints, using Python's exact fractions, and floats for logarithms. They call the C module themselves, so they need `cc`.
+Three scripts check what the built program prints, using Python's exact fractions, and floats for logarithms. They call the C module themselves, so they need `cc`.
 - test/rules.py checks the ticks, both drawings, the old axis's faults and the change, for over 30,000 charts.
 - test/spacing.py measures the labels of 20,000 charts, and tries the other allowed axes for each crowded one.
+- test/choice.py rates every allowed axis for about 5,000 charts, most of them made to be at the limit for spacing or for wasted room.
