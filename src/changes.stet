@@ -129,7 +129,7 @@ pub fn compare(chart: Chart) -> Comparison {
 
   before = OldAxis.of(chart)
   faults: List<Fault> = if before is some(drawn) { drawn.faults(chart) } else { [:no_axis] }
-  after = axis.choose(chart.scale, chart.data, chart.width) catch axis.NotPositive(_) {
+  after = axis.choose(chart.scale, chart.reach(), chart.width) catch axis.NotPositive(_) {
     return Comparison { before, after: none, faults, change: :refused }
   }
 

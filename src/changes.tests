@@ -34,3 +34,14 @@ test "as many ticks between the same ends can still be in other places" {
 
   expect after.labels == ["0", "50", "100"] and difference(moved, after) == :respaced
 }
+
+test "an included value moves the new axis, and leaves the old one and its faults" {
+  plain = compare(chart("linear,1,1.5,400"))
+  stretched = compare(chart("linear,1,1.5,400,0 2", ["include"]))
+  expect stretched.after == compare(chart("linear,0,2,400")).after
+  expect stretched.before == plain.before and stretched.faults == [:off_top]
+}
+
+test "an included value doesn't save a chart from being refused" {
+  expect compare(chart("log,0,10,400,1", ["include"])).change == :refused
+}

@@ -7,15 +7,33 @@ import ./scale { Range, Scale }
 
 const default_width: Width = 400
 
-// `floats` has the ends of the data as the C module gets them.
-pub data Chart { name: Text, scale: Scale, data: Range, floats: (F64, F64), width: Width }
+// A value that a chart's axis has to reach.
+pub data Included { written: Text, value: Number }
 
-pub table Mistake | message: LogLine {
-  bad_scale       | "the scale has to be linear or log"
-  bad_min         | "min has to be a decimal number that's within the range of a double"
-  bad_max         | "max has to be a decimal number that's within the range of a double"
-  reversed        | "min is above max"
-  bad_width       | "the width has to be a whole number of pixels, from 1 to 2147483647"
+pub data Chart {
+  name: Text,
+  scale: Scale,
+  data: Range,
+  floats: (F64, F64),  // The ends of the data, as the C module gets them.
+  width: Width,
+  included: List<Included>,
+}
+
+// The data, stretched to take in the included values.
+pub fn Chart.reach(self) -> Range {
+  if @included.is_empty() { return @data }
+  points = @included.map(point => Range { low: point.value, high: point.value })
+  @data.stretched_to(Range.covering(points))
+}
+
+pub table Mistake      | message: LogLine {
+  bad_scale            | "the scale has to be linear or log"
+  bad_min              | "min has to be a decimal number that's within the range of a double"
+  bad_max              | "max has to be a decimal number that's within the range of a double"
+  reversed             | "min is above max"
+  bad_width            | "the width has to be a whole number of pixels, from 1 to 2147483647"
+  bad_include          | "include has to be decimal numbers within the range of a double, with spaces between"
+  include_not_positive | "a logarithmic axis can't include zero or a negative value"
 }
 
 pub data BadRow { line: Int, mistake: Mistake }
@@ -34,8 +52,19 @@ fn read_width(text: Str) -> Width? {
   if text.is_empty() { default_width } else { Width.of(try text.to_int()) }
 }
 
+fn read_included(cell: Str, scale: Scale) -> List<Included> {
+  var included = List<Included>()
+  for written in cell.words().list() {
+    (value, _) = read_value(written) else fail Mistake.bad_include
+    if scale is :log and not value.is_positive() { fail Mistake.include_not_positive }
+    included.push(Included { written, value })
+  }
+
+  included
+}
+
 // Where each of a chart's cells is in a row.
-data Columns { name: Size, scale: Size, min: Size, max: Size, width: Size? }
+data Columns { name: Size, scale: Size, min: Size, max: Size, width: Size?, include: Size? }
 
 // Only a column that's looked for has to have a name of its own.
 fn find_column(header: csv.Reader, name: Str) -> Size? {
@@ -58,7 +87,13 @@ fn Columns.of(header: csv.Reader) -> Columns {
     min: required_column(header, "min"),
     max: required_column(header, "max"),
     width: find_column(header, "width"),
+    include: find_column(header, "include"),
   }
+}
+
+// A column that's left out is read as an empty cell.
+fn optional_cell(row: [Text], column: Size?) -> Str {
+  if column is some(at) { row[at].trim() } else { "" }
 }
 
 fn read_chart(row: [Text], columns: Columns) -> Chart {
@@ -69,13 +104,13 @@ fn read_chart(row: [Text], columns: Columns) -> Chart {
   (low, low_float) = read_value(row[columns.min].trim()) else fail Mistake.bad_min
   (high, high_float) = read_value(row[columns.max].trim()) else fail Mistake.bad_max
   if low.compare(high) > 0 { fail Mistake.reversed }
-  width_cell = if columns.width is some(column) { row[column].trim() } else { "" }
   Chart {
     name: row[columns.name].trim(),
     scale,
     data: Range { low, high },
     floats: (low_float, high_float),
-    width: read_width(width_cell) else fail Mistake.bad_width,
+    width: read_width(optional_cell(row, columns.width)) else fail Mistake.bad_width,
+    included: read_included(optional_cell(row, columns.include), scale),
   }
 }
 

@@ -1,7 +1,7 @@
 import ./samples { range }
 
-fn mistake_in(row: Str) -> Mistake? {
-  read("name,scale,min,max,width\n{row}").bad_rows.first()?.mistake
+fn mistake_in(row: Str, last_columns: Str = "width") -> Mistake? {
+  read("name,scale,min,max,{last_columns}\n{row}").bad_rows.first()?.mistake
 }
 
 test "columns are found by name, and the width is optional" {
@@ -14,6 +14,7 @@ test "columns are found by name, and the width is optional" {
       data: range("0.001", "2.5"),
       floats: (0.001, 2.5),
       width: 400,
+      included: [],
     },
   ]
 }
@@ -90,4 +91,22 @@ test "other text beside a quote is still malformed, and lines are counted as wri
   expect read(
     "name,scale,min,max\n \"a\nb\" ,log,1,2\n{each(`a "b"`, `"a" b`)},log,1,2\n"
   ) fails csv.ParseError { line: 4, .. }
+}
+
+fn reach_with(cell: Str) -> Range { samples.chart("linear,35,97,,{cell}", [" Include"]).reach() }
+
+test "the data is stretched to take in the included values, in any order" {
+  expect reach_with(each("", "  ", "50", "97.0 35")) == range("35", "97")
+  expect reach_with(each("0", "-0")) == range("0", "97")
+  expect reach_with(each("-5 50 120", " 1.2e2   -5\t50 ")) == range("-5", "120")
+}
+
+test "an included value is read as min is" {
+  cell = each("ten", "0 ten", "nan", "1e309", "1 1e-400", "\"1,2\"", "- 1")
+  expect mistake_in("a,linear,0,1,{cell}", "include") == :bad_include
+}
+
+test "a logarithmic chart can't include zero or less, even if its data would be refused" {
+  expect mistake_in("a,log,{each("1", "0", "-1")},5,{each("0", "-0", "2 -1e-9")}", "include")
+    == :include_not_positive
 }

@@ -77,3 +77,49 @@ test "a reader that goes away ends the tool with 141" with scenarios {
     expect process.wait_for_exit(1m) == 141
   })
 }
+
+test "an axis reaches the included values, and the bars show only the data" with scenarios {
+  input = """
+    name,scale,min,max,include
+    Bars,linear,35,97,0
+    Losses,linear,-80,-45,0
+    Latency,log,20,90,1000 1
+
+    """
+
+  stdout = """
+    Bars: rescaled (the ends of the axis move)
+      data    35 to 97, linear, 400 px, including 0
+      old         ######################################################
+              +--------+-------+--------+-------+--------+-------+--------+
+             30       40      50       60      70       80      90       100
+      new                          ######################################
+              +-----------+-----------+-----------+-----------+-----------+
+              0          20          40          60          80          100
+
+    Losses: rescaled (the ends of the axis move)
+      data    -80 to -45, linear, 400 px, including 0
+      old     ######################################################
+              +--------------+--------------+--------------+--------------+
+             -80            -70            -60            -50            -40
+      new     ###########################
+              +--------------+--------------+--------------+--------------+
+             -80            -60            -40            -20             0
+
+    Latency: rescaled (the ends of the axis move)
+      data    20 to 90, logarithmic, 400 px, including 1000 1
+      old                       ########################################
+              +-----------------------------------------------------------+
+             10                                                          100
+      new                               ##############
+              +-------------------+-------------------+-------------------+
+              1                  10                  100                1000
+
+    3 of 3 charts would look different: 3 rescaled
+
+    """
+
+  with_tool(() => {
+    expect run_command("", input: input) == CommandResult { stdout }
+  })
+}

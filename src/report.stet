@@ -19,6 +19,16 @@ pub fn headline(chart: Chart, comparison: Comparison) -> Text {
   "{printf.replace_control_chars(chart.name)}: {change.name} ({reason}{warning})\n"
 }
 
+// What a chart asks of its axis, for the end of its data line.
+fn requests(chart: Chart) -> Text {
+  var text = ""
+  if not chart.included.is_empty() {
+    text.add(", including {chart.included.map(point => point.written).join(" ")}")
+  }
+
+  text
+}
+
 // The chart's data, and both of its axes.
 pub fn details(chart: Chart, comparison: Comparison) -> Text {
   (scale, data) = (chart.scale, chart.data)
@@ -35,7 +45,7 @@ pub fn details(chart: Chart, comparison: Comparison) -> Text {
     "  new     refused\n"
   }
 
-  "  data    {ends}, {scale.title}, {chart.width} px\n{before}{after}\n"
+  "  data    {ends}, {scale.title}, {chart.width} px{requests(chart)}\n{before}{after}\n"
 }
 
 pub fn summary(changes: [Change], bad_rows: Size) -> Text {

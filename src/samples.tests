@@ -21,8 +21,10 @@ pub fn Sample.range(self) -> Range {
   if a.compare(b) <= 0 { Range { low: a, high: b } } else { Range { low: b, high: a } }
 }
 
-// Reads a row such as "linear,0,97,400".
-pub fn chart(row: Str) -> Chart {
-  saved = charts.read("name,scale,min,max,width\nsample,{row}") catch _ { panic("a sample is CSV") }
+// Reads a row such as "linear,0,97,400", which goes on with a cell for each of `more_columns`.
+pub fn chart(row: Str, more_columns: [Str] = []) -> Chart {
+  var header = "name,scale,min,max,width"
+  for column in more_columns { header.add(",{column}") }
+  saved = charts.read("{header}\nsample,{row}") catch _ { panic("a sample is CSV") }
   saved.charts[0]
 }

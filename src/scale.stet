@@ -14,6 +14,24 @@ pub fn Range.of_ticks(ticks: [Number]) -> Range {
   Range { low: ticks[0], high: ticks[ticks.size - 1] }
 }
 
+// The shortest range that covers all of these. Taking them by halves keeps a number with very many
+// digits from being compared with every other one.
+pub fn Range.covering(ranges: [Range]) -> Range {
+  require ranges.size > 0
+
+  if ranges.size == 1 { return ranges[0] }
+  middle = ranges.size / 2
+  (a, b) = (Range.covering(ranges[..middle]), Range.covering(ranges[middle..]))
+  a.stretched_to(b)
+}
+
+pub fn Range.stretched_to(self, other: Range) -> Range {
+  Range {
+    low: if @low.compare(other.low) <= 0 { @low } else { other.low },
+    high: if @high.compare(other.high) >= 0 { @high } else { other.high },
+  }
+}
+
 pub fn Range.is_flat(self) -> Bool { @low.compare(@high) == 0 }
 
 pub fn Range.span(self) -> Number { @high.minus(@low) }
