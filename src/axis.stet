@@ -89,7 +89,7 @@ fn rate(proposal: Proposal, scale: Scale, data: Range, width: Width) -> Rating {
   Rating { is_wasteful, overlaps: count_overlaps(ticks, scale, width), cost }
 }
 
-pub fn choose(scale: Scale, data: Range, width: Width) -> Axis {
+pub fn choose(scale: Scale, data: Range, width: Width, is_whole: Bool = false) -> Axis {
   claim fails == (scale is :log and data.low.coefficient.value() <= 0)
   claim if succeeds { includes(result.ticks, data) }
   claim if succeeds and scale is :linear { linear.is_evenly_spaced(result.ticks) }
@@ -99,8 +99,8 @@ pub fn choose(scale: Scale, data: Range, width: Width) -> Axis {
   }
 
   proposals = match scale {
-    :linear => linear.proposals(data)
-    :log if data.low.is_positive() => logarithmic.proposals(data)
+    :linear => linear.proposals(data, is_whole)
+    :log if data.low.is_positive() => logarithmic.proposals(data, is_whole)
     :log => fail NotPositive {}
   }
 

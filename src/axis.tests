@@ -88,3 +88,50 @@ test "any other data gets an axis" (scale: Scale, sample: Sample, width: Width) 
   expect 2 <= ticks.size <= 20
   for i in 1..ticks.size { expect ticks[i - 1].compare(ticks[i]) < 0 }
 }
+
+fn chosen_whole(scale: Scale, low: Str, high: Str, width: Width) -> Text {
+  choose(scale, range(low, high), width, is_whole: true).labels.join(" ")
+}
+
+test chosen_whole {
+  :linear, "0", "3", 400            => "0 1 2 3"
+  :linear, "0", "125", 400          => "0 25 50 75 100 125"
+  :linear, "0.2", "2.7", 400        => "0 1 2 3"
+  :linear, "5.301", "5.302", 400    => "5 6"
+  :linear, "-1e-300", "1e-300", 400 => "-1 0 1"
+  :linear, "4.99", "5.01", 400      => "4 5 6"
+  :linear, "4.9", "5.1", 20         => "4 6"
+  :linear, "1000.3", "1000.4", 20   => "1000 1001"
+  :log, "1", "3", 400               => "1 2 3"
+  :log, "41.2", "41.7", 400         => "41 42"
+}
+
+test "flat data on a whole axis" {
+  expect chosen_whole(:linear, "5.37", "5.37", each(1, 400)) == "5 6"
+  expect chosen_whole(:linear, "-0.5", "-0.5", 400) == "-1 0"
+  expect chosen_whole(:linear, "5.00", "5.00", 400) == "4 5 6"
+  expect chosen_whole(:linear, "100", "100", 400) == "0 100 200"
+  expect chosen_whole(:log, "1", "1.0", each(1, 14, 400)) == "1 10"
+  expect chosen_whole(:log, "10", "10", 400) == "1 10 100"
+}
+
+test "a crowded axis that's already whole stays, though 5 and 6 would fit" {
+  expect chosen(:log, "5.37", "5.37", 14) == "1 10"
+  expect chosen_whole(:log, "5.37", "5.37", 14) == "1 10"
+}
+
+fn has_no_fraction(value: Number) -> Bool {
+  value.steps_below(Number(1, 0)) == value.steps_above(Number(1, 0))
+}
+
+test "a whole axis has whole ticks, and one that's already whole stays" (
+  scale: Scale,
+  sample: Sample,
+  width: Width,
+) {
+  data = sample.range()
+  if scale is :log and data.low.is_below_one() { return }
+  (plain, whole) = (choose(scale, data, width), choose(scale, data, width, is_whole: true))
+  expect whole.ticks.all(has_no_fraction)
+  if plain.ticks.all(has_no_fraction) { expect whole == plain }
+}

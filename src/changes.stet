@@ -129,7 +129,12 @@ pub fn compare(chart: Chart) -> Comparison {
 
   before = OldAxis.of(chart)
   faults: List<Fault> = if before is some(drawn) { drawn.faults(chart) } else { [:no_axis] }
-  after = axis.choose(chart.scale, chart.reach(), chart.width) catch axis.NotPositive(_) {
+  after = axis.choose(
+    chart.scale,
+    chart.reach(),
+    chart.width,
+    chart.is_whole,
+  ) catch axis.NotPositive(_) {
     return Comparison { before, after: none, faults, change: :refused }
   }
 

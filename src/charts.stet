@@ -16,6 +16,7 @@ pub data Chart {
   data: Range,
   floats: (F64, F64),  // The ends of the data, as the C module gets them.
   width: Width,
+  is_whole: Bool,
   included: List<Included>,
 }
 
@@ -34,6 +35,8 @@ pub table Mistake      | message: LogLine {
   bad_width            | "the width has to be a whole number of pixels, from 1 to 2147483647"
   bad_include          | "include has to be decimal numbers within the range of a double, with spaces between"
   include_not_positive | "a logarithmic axis can't include zero or a negative value"
+  bad_whole            | "whole has to be yes or no"
+  whole_below_one      | "a logarithmic axis of whole numbers can't reach below 1"
 }
 
 pub data BadRow { line: Int, mistake: Mistake }
@@ -52,6 +55,12 @@ fn read_width(text: Str) -> Width? {
   if text.is_empty() { default_width } else { Width.of(try text.to_int()) }
 }
 
+table read_whole(lower_case: Str) -> Bool? {
+  "yes"      => true
+  "no" or "" => false
+  else       => none
+}
+
 fn read_included(cell: Str, scale: Scale) -> List<Included> {
   var included = List<Included>()
   for written in cell.words().list() {
@@ -64,7 +73,15 @@ fn read_included(cell: Str, scale: Scale) -> List<Included> {
 }
 
 // Where each of a chart's cells is in a row.
-data Columns { name: Size, scale: Size, min: Size, max: Size, width: Size?, include: Size? }
+data Columns {
+  name: Size,
+  scale: Size,
+  min: Size,
+  max: Size,
+  width: Size?,
+  whole: Size?,
+  include: Size?,
+}
 
 // Only a column that's looked for has to have a name of its own.
 fn find_column(header: csv.Reader, name: Str) -> Size? {
@@ -87,6 +104,7 @@ fn Columns.of(header: csv.Reader) -> Columns {
     min: required_column(header, "min"),
     max: required_column(header, "max"),
     width: find_column(header, "width"),
+    whole: find_column(header, "whole"),
     include: find_column(header, "include"),
   }
 }
@@ -104,14 +122,23 @@ fn read_chart(row: [Text], columns: Columns) -> Chart {
   (low, low_float) = read_value(row[columns.min].trim()) else fail Mistake.bad_min
   (high, high_float) = read_value(row[columns.max].trim()) else fail Mistake.bad_max
   if low.compare(high) > 0 { fail Mistake.reversed }
-  Chart {
+  chart = Chart {
     name: row[columns.name].trim(),
     scale,
     data: Range { low, high },
     floats: (low_float, high_float),
     width: read_width(optional_cell(row, columns.width)) else fail Mistake.bad_width,
+    is_whole: read_whole(optional_cell(row, columns.whole).lower_ascii())
+      else fail Mistake.bad_whole,
     included: read_included(optional_cell(row, columns.include), scale),
   }
+
+  if chart.is_whole and scale is :log {
+    lowest = chart.reach().low
+    if lowest.is_positive() and lowest.is_below_one() { fail Mistake.whole_below_one }
+  }
+
+  chart
 }
 
 // A row with a wrong value is set aside, but text that isn't a table of charts is a failure.

@@ -14,6 +14,7 @@ test "columns are found by name, and the width is optional" {
       data: range("0.001", "2.5"),
       floats: (0.001, 2.5),
       width: 400,
+      is_whole: false,
       included: [],
     },
   ]
@@ -109,4 +110,21 @@ test "an included value is read as min is" {
 test "a logarithmic chart can't include zero or less, even if its data would be refused" {
   expect mistake_in("a,log,{each("1", "0", "-1")},5,{each("0", "-0", "2 -1e-9")}", "include")
     == :include_not_positive
+}
+
+test "whole is yes or no, in either case" {
+  expect samples.chart("linear,0,1,,{each("yes", " YES ", "Yes")}", ["Whole "]).is_whole
+  expect not samples.chart("linear,0,1,,{each("", " ", "no", "NO")}", ["whole"]).is_whole
+  expect mistake_in("a,log,{each("0", "1")},1,{each("y", "true", "1", "yes no")}", "whole")
+    == :bad_whole
+}
+
+test "a whole logarithmic chart can't start between 0 and 1" {
+  row = each("0.5,80,yes,", "0.99999999999999999999,1,yes,", "2,80,yes,5 0.1")
+  expect mistake_in("a,log,{row}", "whole,include") == :whole_below_one
+  expect mistake_in("a,linear,{row}", "whole,include") is none
+}
+
+test "one that starts at zero or less is left to be refused" {
+  expect mistake_in("a,log,{each("0", "-1")},0.5,yes,{each("", "0.1")}", "whole,include") is none
 }

@@ -75,7 +75,7 @@ fn multiples_around(data: Range, step: Number) -> List<Number> {
   ticks
 }
 
-pub fn proposals(data: Range) -> List<Proposal> {
+pub fn proposals(data: Range, is_whole: Bool = false) -> List<Proposal> {
   claim result.size > 0
   claim every proposal in result {
     includes(proposal.ticks, data) and is_evenly_spaced(proposal.ticks) and rises(proposal.ticks)
@@ -84,16 +84,18 @@ pub fn proposals(data: Range) -> List<Proposal> {
   claim every proposal in result { has_round_step(proposal.ticks) }
 
   if data.is_flat() {
-    last_digit = Number(1, data.low.exponent)
+    last_digit = Number(1, if is_whole { max(data.low.exponent, 0) } else { data.low.exponent })
     return [Proposal { ticks: multiples_around(data, last_digit), roundness_cost: 0.0 }]
   }
 
+  // A whole axis is at least 1 long, so narrower data gets the steps for that span.
   span = data.span()
-  magnitude = span.magnitude()
+  magnitude = if is_whole { max(span.magnitude(), 0) } else { span.magnitude() }
   var found = List<Proposal>()
   for power in magnitude - 1..magnitude + 1 {
     for round in Step.all {
       step = Number(round.coefficient, power + round.exponent)
+      if is_whole and step.exponent < 0 { continue }
       if span.ratio(step) is some(intervals) and intervals <= F64(max_intervals) {
         found.push(Proposal { ticks: multiples_around(data, step), roundness_cost: round.cost })
       }

@@ -88,13 +88,18 @@ fn ladders(decades: Int, is_flat: Bool) -> List<Ladder> {
   all.filter(ladder => decades * ladder.digits.size <= max_intervals * ladder.stride)
 }
 
-pub fn proposals(data: Range) -> List<Proposal> {
-  require data.low.is_positive()
+pub fn proposals(data: Range, is_whole: Bool = false) -> List<Proposal> {
+  require data.low.is_positive(), not (is_whole and data.low.is_below_one())
   claim result.size > 0
   claim every proposal in result {
     includes(proposal.ticks, data)
       and rises(proposal.ticks)
       and every tick in proposal.ticks { tick.is_positive() }
+  }
+
+  // Flat data gets a tick on each side, but there's no whole one below 1.
+  if is_whole and data.high.compare(Number(1, 0)) <= 0 {
+    return [Proposal { ticks: [Number(1, 0), Number(1, 1)], roundness_cost: 0.0 }]
   }
 
   decades = data.high.magnitude() - data.low.magnitude()
@@ -104,7 +109,11 @@ pub fn proposals(data: Range) -> List<Proposal> {
   })
 
   if decades > 1 { return found }
-  for even in linear.proposals(data) {
+
+  // Flat data keeps its step here. Offering a new one could displace an axis that's already whole.
+  if is_whole and data.is_flat() and data.low.exponent < 0 { return found }
+
+  for even in linear.proposals(data, is_whole) {
     if even.ticks.all(tick => tick.is_positive()) {
       found.push(Proposal { ..even, roundness_cost: even.roundness_cost + even_values_cost })
     }

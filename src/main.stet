@@ -14,8 +14,8 @@ const exit_bad_input: u8 = 2
 const exit_lost_output: u8 = 3
 
 // Compares the old and new axes of saved charts. FILE, or standard input, is CSV with the columns
-// name, scale (linear or log), min, max and, optionally, width (in pixels) and include (numbers
-// that the axis has to reach).
+// name, scale (linear or log), min, max and, optionally, width (in pixels), whole (yes if the ticks
+// have to be whole numbers) and include (numbers that the axis has to reach).
 data Options {
   file: cli.FileOrDash?,
   changed: Bool,  // leave out the charts that would look the same

@@ -123,3 +123,103 @@ test "an axis reaches the included values, and the bars show only the data" with
     expect run_command("", input: input) == CommandResult { stdout }
   })
 }
+
+test "a whole chart has whole ticks" with scenarios {
+  input = """
+    name,scale,min,max,Whole
+    Years,linear,2015,2025,yes
+    Outages,linear,0,3, YES 
+    Rate,linear,0,3,no
+    Mean,linear,5.37,5.37,yes
+
+    """
+
+  stdout = """
+    Years: rescaled (the ends of the axis move)
+      data    2015 to 2025, linear, 400 px, whole
+      old          ###################################################
+              +---------+---------+---------+---------+---------+---------+
+            2014      2016      2018      2020      2022      2024      2026
+      new     #############################################################
+              +-----+-----+-----+-----+-----+-----+-----+-----+-----+-----+
+            2015  2016  2017  2018  2019  2020  2021  2022  2023  2024  2025
+
+    Outages: respaced (the ticks between the ends move)
+      data    0 to 3, linear, 400 px, whole
+      old     #############################################################
+              +---------+---------+---------+---------+---------+---------+
+             0.0       0.5       1.0       1.5       2.0       2.5       3.0
+      new     #############################################################
+              +-------------------+-------------------+-------------------+
+              0                   1                   2                   3
+
+    Rate: same (nothing changes)
+      data    0 to 3, linear, 400 px
+      old     #############################################################
+              +---------+---------+---------+---------+---------+---------+
+             0.0       0.5       1.0       1.5       2.0       2.5       3.0
+      new     #############################################################
+              +---------+---------+---------+---------+---------+---------+
+             0.0       0.5       1.0       1.5       2.0       2.5       3.0
+
+    Mean: rescaled (the ends of the axis move)
+      data    5.37 to 5.37, linear, 400 px, whole
+      old                                      #
+              +-----------+-----------+-----------+-----------+-----------+
+             4.0         4.5         5.0         5.5         6.0         6.5
+      new                           #
+              +-----------------------------------------------------------+
+              5                                                           6
+
+    3 of 4 charts would look different: 2 rescaled, 1 respaced
+
+    """
+
+  with_tool(() => {
+    expect run_command("", input: input) == CommandResult { stdout }
+  })
+}
+
+test "a whole logarithmic axis starts at 1 or above" with scenarios {
+  input = """
+    name,scale,min,max,whole,include
+    Retries,log,1,3,yes,
+    One,log,1,1,yes,
+    Share,log,0.5,80,yes,
+    Floor,log,2,80,yes,0.1
+
+    """
+
+  stdout = """
+    Retries: rescaled (the ends of the axis move)
+      data    1 to 3, logarithmic, 400 px, whole
+      old     ##############################
+              +-----------------------------------------------------------+
+              1                                                          10
+      new     #############################################################
+              +-------------------------------------+---------------------+
+              1                                     2                     3
+
+    One: same (nothing changes)
+      data    1 to 1, logarithmic, 400 px, whole
+      old     #
+              +-----------------------------------------------------------+
+              1                                                          10
+      new     #
+              +-----------------------------------------------------------+
+              1                                                          10
+
+    1 of 2 charts would look different: 1 rescaled; 2 rows couldn't be read
+
+    """
+
+  stderr = """
+    ticks: line 4: a logarithmic axis of whole numbers can't reach below 1
+    ticks: line 5: a logarithmic axis of whole numbers can't reach below 1
+
+    """
+
+  with_tool(() => {
+    expect run_command("", input: input) == CommandResult { exit_code: 2, stdout, stderr }
+  })
+}

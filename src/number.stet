@@ -112,6 +112,8 @@ pub fn Number.is_positive(self) -> Bool {
   @coefficient.sign() > 0
 }
 
+pub fn Number.is_below_one(self) -> Bool { @compare(Number(1, 0)) < 0 }
+
 // The power of ten of the first digit: 2 for 350, and -2 for 0.035.
 pub fn Number.magnitude(self) -> Int { @exponent + @coefficient.magnitude.decimal().size - 1 }
 

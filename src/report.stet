@@ -22,6 +22,7 @@ pub fn headline(chart: Chart, comparison: Comparison) -> Text {
 // What a chart asks of its axis, for the end of its data line.
 fn requests(chart: Chart) -> Text {
   var text = ""
+  if chart.is_whole { text.add(", whole") }
   if not chart.included.is_empty() {
     text.add(", including {chart.included.map(point => point.written).join(" ")}")
   }
