@@ -57,9 +57,9 @@ type Rating { is_wasteful: Bool, overlaps: Int, cost: F64 }
 fn Rating.rank(self) -> (Bool, Int, F64) { (@is_wasteful, @overlaps, @cost) }
 
 // Counts the neighboring labels that are too close, when each is centered on its tick.
-fn count_overlaps(ticks: [Number], scale: Scale, width: Width) -> Int {
+fn count_overlaps(ticks: [Number], written: [Text], scale: Scale, width: Width) -> Int {
   ends = Range.of_ticks(ticks)
-  widths = Font.label_widths(labels.write(ticks))
+  widths = Font.label_widths(written)
   var overlaps = 0
   for i in 1..ticks.size {
     needed = Share.half_pixels(widths[i - 1] + widths[i] + 2 * pixels_between_labels, width)
@@ -67,6 +67,11 @@ fn count_overlaps(ticks: [Number], scale: Scale, width: Width) -> Int {
   }
 
   overlaps
+}
+
+// The same ticks and labels, on a chart of another width.
+pub fn Axis.at_width(self, scale: Scale, width: Width) -> Axis {
+  Axis { ..self, is_crowded: count_overlaps(@ticks, @labels, scale, width) > 0 }
 }
 
 // Returns how many doublings or halvings the average gap between ticks is from the ideal one.
@@ -86,7 +91,7 @@ fn rate(proposal: Proposal, scale: Scale, data: Range, width: Width) -> Rating {
     + spacing_error(pixels, F64(width)) * cost_of_doubled_gap
     + waste * cost_of_empty_axis
   is_wasteful = not scale.is_above_by(ends, data.high, data.low, least_share_for_data)
-  Rating { is_wasteful, overlaps: count_overlaps(ticks, scale, width), cost }
+  Rating { is_wasteful, overlaps: count_overlaps(ticks, labels.write(ticks), scale, width), cost }
 }
 
 pub fn choose(scale: Scale, data: Range, width: Width, is_whole: Bool = false) -> Axis {

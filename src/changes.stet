@@ -89,7 +89,8 @@ proof fn same_labels_are_in_place(was: OldAxis, now: Axis, chart: Chart) {
   old_axis.wider_is_still_apart(now.ticks[0], data.low, ends.low, ends.low, ends, width)
 }
 
-pub fn compare(chart: Chart) -> Comparison {
+// `new_axis` is none if the chart is refused.
+pub fn compare(chart: Chart, take new_axis: Axis?) -> Comparison {
   claim (result.change is :refused) == (chart.scale is :log and not chart.data.low.is_positive())
 
   // A chart that changes is never passed off as the same, and nor is one that was wrong.
@@ -129,14 +130,7 @@ pub fn compare(chart: Chart) -> Comparison {
 
   before = OldAxis.of(chart)
   faults: List<Fault> = if before is some(drawn) { drawn.faults(chart) } else { [:no_axis] }
-  after = axis.choose(
-    chart.scale,
-    chart.reach(),
-    chart.width,
-    chart.is_whole,
-  ) catch axis.NotPositive(_) {
-    return Comparison { before, after: none, faults, change: :refused }
-  }
+  after = new_axis else return Comparison { before, after: none, faults, change: :refused }
 
   change = if before is some(drawn) and faults.is_empty() {
     proof if chart.scale is :linear and drawn.labels == after.labels {

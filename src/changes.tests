@@ -1,6 +1,6 @@
-import ./samples { chart, exact }
+import ./samples { chart, compared, exact }
 
-fn change_of(row: Str) -> Change { compare(chart(row)).change }
+fn change_of(row: Str) -> Change { compared(chart(row)).change }
 
 test change_of {
   "linear,0,97,400"            => :same
@@ -18,13 +18,13 @@ test change_of {
 }
 
 test "a refused chart still has its old axis" {
-  comparison = compare(chart("log,0,1000,400"))
+  comparison = compared(chart("log,0,1000,400"))
   expect comparison.before is not none and comparison.after is none
   expect comparison.faults == [:off_bottom]
 }
 
 test "as many ticks between the same ends can still be in other places" {
-  comparison = compare(chart("linear,0,100,160"))
+  comparison = compared(chart("linear,0,100,160"))
   (some(before), some(after)) = (comparison.before, comparison.after) else panic("both are drawn")
   moved = OldAxis {
     ..before,
@@ -36,12 +36,12 @@ test "as many ticks between the same ends can still be in other places" {
 }
 
 test "an included value moves the new axis, and leaves the old one and its faults" {
-  plain = compare(chart("linear,1,1.5,400"))
-  stretched = compare(chart("linear,1,1.5,400,0 2", ["include"]))
-  expect stretched.after == compare(chart("linear,0,2,400")).after
+  plain = compared(chart("linear,1,1.5,400"))
+  stretched = compared(chart("linear,1,1.5,400,0 2", ["include"]))
+  expect stretched.after == compared(chart("linear,0,2,400")).after
   expect stretched.before == plain.before and stretched.faults == [:off_top]
 }
 
 test "an included value doesn't save a chart from being refused" {
-  expect compare(chart("log,0,10,400,1", ["include"])).change == :refused
+  expect compared(chart("log,0,10,400,1", ["include"])).change == :refused
 }

@@ -11,6 +11,7 @@ const default_width: Width = 400
 pub data Included { written: Text, value: Number }
 
 pub data Chart {
+  line: Int,
   name: Text,
   scale: Scale,
   data: Range,
@@ -18,7 +19,12 @@ pub data Chart {
   width: Width,
   is_whole: Bool,
   included: List<Included>,
+  group: Text,  // This is empty if the chart names no group.
 }
+
+pub fn Chart.is_refused(self) -> Bool { @scale is :log and not @data.low.is_positive() }
+
+pub fn Chart.is_member(self) -> Bool { not @group.is_empty() and not @is_refused() }
 
 // The data, stretched to take in the included values.
 pub fn Chart.reach(self) -> Range {
@@ -27,7 +33,7 @@ pub fn Chart.reach(self) -> Range {
   @data.stretched_to(Range.covering(points))
 }
 
-pub table Mistake      | message: LogLine {
+pub table Mistake      | message: Str {
   bad_scale            | "the scale has to be linear or log"
   bad_min              | "min has to be a decimal number that's within the range of a double"
   bad_max              | "max has to be a decimal number that's within the range of a double"
@@ -37,9 +43,11 @@ pub table Mistake      | message: LogLine {
   include_not_positive | "a logarithmic axis can't include zero or a negative value"
   bad_whole            | "whole has to be yes or no"
   whole_below_one      | "a logarithmic axis of whole numbers can't reach below 1"
+  mixed_group          | "its charts differ in scale or in being whole"
 }
 
-pub data BadRow { line: Int, mistake: Mistake }
+// `group` is only there if the mistake is the group's.
+pub data BadRow { line: Int, mistake: Mistake, group: Text? = none }
 pub data Saved { charts: List<Chart>, bad_rows: List<BadRow> }
 pub data MissingColumn { name: Text }
 
@@ -81,6 +89,7 @@ data Columns {
   width: Size?,
   whole: Size?,
   include: Size?,
+  group: Size?,
 }
 
 // Only a column that's looked for has to have a name of its own.
@@ -106,6 +115,7 @@ fn Columns.of(header: csv.Reader) -> Columns {
     width: find_column(header, "width"),
     whole: find_column(header, "whole"),
     include: find_column(header, "include"),
+    group: find_column(header, "group"),
   }
 }
 
@@ -114,7 +124,7 @@ fn optional_cell(row: [Text], column: Size?) -> Str {
   if column is some(at) { row[at].trim() } else { "" }
 }
 
-fn read_chart(row: [Text], columns: Columns) -> Chart {
+fn read_chart(row: [Text], columns: Columns, line: Int) -> Chart {
   claim if succeeds { denotes(row[columns.min].trim(), result.data.low) }
   claim if succeeds { denotes(row[columns.max].trim(), result.data.high) }
 
@@ -123,6 +133,7 @@ fn read_chart(row: [Text], columns: Columns) -> Chart {
   (high, high_float) = read_value(row[columns.max].trim()) else fail Mistake.bad_max
   if low.compare(high) > 0 { fail Mistake.reversed }
   chart = Chart {
+    line,
     name: row[columns.name].trim(),
     scale,
     data: Range { low, high },
@@ -131,6 +142,7 @@ fn read_chart(row: [Text], columns: Columns) -> Chart {
     is_whole: read_whole(optional_cell(row, columns.whole).lower_ascii())
       else fail Mistake.bad_whole,
     included: read_included(optional_cell(row, columns.include), scale),
+    group: optional_cell(row, columns.group),
   }
 
   if chart.is_whole and scale is :log {
@@ -154,7 +166,7 @@ pub fn read(text: Str) -> Saved {
       fail csv.ParseError { line: rows.line, kind: :wrong_cell_count }
     }
 
-    chart = read_chart(rows.row, columns) catch mistake {
+    chart = read_chart(rows.row, columns, rows.line) catch mistake {
       saved.bad_rows.push(BadRow { line: rows.line, mistake })
       continue
     }

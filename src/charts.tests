@@ -9,6 +9,7 @@ test "columns are found by name, and the width is optional" {
   expect saved.bad_rows.is_empty()
   expect saved.charts == [
     Chart {
+      line: 2,
       name: "a, b",
       scale: :log,
       data: range("0.001", "2.5"),
@@ -16,6 +17,7 @@ test "columns are found by name, and the width is optional" {
       width: 400,
       is_whole: false,
       included: [],
+      group: "",
     },
   ]
 }

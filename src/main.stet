@@ -7,6 +7,7 @@ import io
 import system
 import ./changes { Change }
 import ./charts
+import ./groups { Grouped }
 import ./report
 
 const exit_refused: u8 = 1
@@ -15,7 +16,8 @@ const exit_lost_output: u8 = 3
 
 // Compares the old and new axes of saved charts. FILE, or standard input, is CSV with the columns
 // name, scale (linear or log), min, max and, optionally, width (in pixels), whole (yes if the ticks
-// have to be whole numbers) and include (numbers that the axis has to reach).
+// have to be whole numbers), include (numbers that the axis has to reach) and group (a name for
+// charts that share an axis).
 data Options {
   file: cli.FileOrDash?,
   changed: Bool,  // leave out the charts that would look the same
@@ -40,18 +42,18 @@ fn read_charts(file: cli.FileOrDash?) -> charts.Saved {
 }
 
 // Returns how each chart changes.
-fn print_report(saved: charts.Saved, options: Options) -> List<Change> {
+fn print_report(grouped: Grouped, options: Options) -> List<Change> {
   var found = List<Change>()
   io.with_stdout(add => {
-    for chart in saved.charts {
-      comparison = changes.compare(chart)
+    for index, chart in grouped.charts {
+      comparison = changes.compare(chart, grouped.axis_of(index))
       found.push(comparison.change)
       if options.changed and comparison.change is :same { continue }
       add(report.headline(chart, comparison))
       if not options.brief { add(report.details(chart, comparison)) }
     }
 
-    add(report.summary(found, saved.bad_rows.size))
+    add(report.summary(found, grouped.bad_rows.size))
   })
 
   found
@@ -63,12 +65,15 @@ fn main() -> u8 {
     return io.report(exit_bad_input, "ticks: {system.unquoted_line(e.message)}")
   }
 
-  for row in saved.bad_rows { Log.line("ticks: line {row.line}: {row.mistake.message}") }
+  grouped = Grouped.of(saved)
 
-  found = print_report(saved, options) catch e {
+  // A log line would quote a group's name, and cut a long one short.
+  for row in grouped.bad_rows { io.print_error("ticks: {report.complaint(row)}") }
+
+  found = print_report(grouped, options) catch e {
     return io.report(exit_lost_output, "ticks: the output is incomplete: {e}")
   }
 
-  if not saved.bad_rows.is_empty() { return exit_bad_input }
+  if not grouped.bad_rows.is_empty() { return exit_bad_input }
   if found.has(:refused) { exit_refused } else { 0 }
 }

@@ -223,3 +223,164 @@ test "a whole logarithmic axis starts at 1 or above" with scenarios {
     expect run_command("", input: input) == CommandResult { exit_code: 2, stdout, stderr }
   })
 }
+
+test "the members of a group share an axis, and stay in the file's order" with scenarios {
+  input = """
+    name,scale,min,max,width,group,include,whole
+    North,linear,10,40,800,Stores,,yes
+    Online,linear,0,10,,stores,,
+    South,linear,35,97,400,Stores,0   1.2e2,yes
+
+    """
+
+  stdout = """
+    North: rescaled (the ends of the axis move)
+      data    10 to 40, linear, 800 px, whole, group Stores
+      old     #############################################################
+              +---------+---------+---------+---------+---------+---------+
+             10        15        20        25        30        35        40
+      new          ################
+              +---------+---------+---------+---------+---------+---------+
+              0        20        40        60        80        100       120
+
+    Online: same (nothing changes)
+      data    0 to 10, linear, 400 px, group stores
+      old     #############################################################
+              +-----------+-----------+-----------+-----------+-----------+
+              0           2           4           6           8          10
+      new     #############################################################
+              +-----------+-----------+-----------+-----------+-----------+
+              0           2           4           6           8          10
+
+    South: rescaled (the ends of the axis move)
+      data    35 to 97, linear, 400 px, whole, including 0 1.2e2, group Stores
+      old         ######################################################
+              +--------+-------+--------+-------+--------+-------+--------+
+             30       40      50       60      70       80      90       100
+      new                       ################################
+              +---------+---------+---------+---------+---------+---------+
+              0        20        40        60        80        100       120
+
+    2 of 3 charts would look different: 2 rescaled
+
+    """
+
+  with_tool(() => {
+    expect run_command("", input: input) == CommandResult { stdout }
+  })
+}
+
+test "a refused chart isn't a member of its group" with scenarios {
+  input = """
+    name,scale,min,max,width,group
+    Cache,log,20,90,400,Times
+    Queue,log,0,1000000,400,Times
+    Disk,log,2,9000,400,Times
+
+    """
+
+  stdout = """
+    Cache: rescaled (the ends of the axis move)
+      data    20 to 90, logarithmic, 400 px, group Times
+      old                       ########################################
+              +-----------------------------------------------------------+
+             10                                                          100
+      new                         ##########
+              +--------------+--------------+--------------+--------------+
+              1             10             100           1000           10000
+
+    Queue: refused (a logarithmic axis can't show zero or a negative value)
+      data    0 to 1000000, logarithmic, 400 px, group Times
+      old   <<#############################################################
+              +-------------------+-------------------+-------------------+
+            1000                10000              100000               1e+06
+      new     refused
+
+    2 of 3 charts would look different: 1 refused, 1 rescaled
+
+    """
+
+  with_tool(() => {
+    expect run_command("--changed", input: input) == CommandResult { exit_code: 1, stdout }
+  })
+}
+
+test "only the narrow member is crowded" with scenarios {
+  input = """
+    name,scale,min,max,width,group
+    Wide,linear,1000,2000,400,Pair
+    Thumbnail,linear,1000,2000,20,Pair
+
+    """
+
+  stdout = """
+    Wide: respaced (the ticks between the ends move)
+    Thumbnail: rescaled (the ends of the axis move; the new labels are crowded)
+    2 of 2 charts would look different: 1 rescaled, 1 respaced
+
+    """
+
+  with_tool(() => {
+    expect run_command("--brief", input: input) == CommandResult { stdout }
+  })
+}
+
+test "each member of a mixed group is a bad row" with scenarios {
+  input = """
+    name,scale,min,max,whole,include,group
+    A,linear,0,10,,,Mixed
+    B,log,1,100,,,Mixed
+    C,linear,0,10,yes,,Counts
+    D,linear,0,10,,,Counts
+    E,linear,0,10,no,,Sound
+    F,linear,0,5000,maybe,,Sound
+    G,linear,0,5000,,0 ten,Sound
+    H,log,0,100,,0,Sound
+    I,linear,0,3,,,Sound
+
+    """
+
+  stdout = """
+    E: same (nothing changes)
+    I: rescaled (the ends of the axis move)
+    1 of 2 charts would look different: 1 rescaled; 7 rows couldn't be read
+
+    """
+
+  stderr = """
+    ticks: line 2: group Mixed: its charts differ in scale or in being whole
+    ticks: line 3: group Mixed: its charts differ in scale or in being whole
+    ticks: line 4: group Counts: its charts differ in scale or in being whole
+    ticks: line 5: group Counts: its charts differ in scale or in being whole
+    ticks: line 7: whole has to be yes or no
+    ticks: line 8: include has to be decimal numbers within the range of a double, with spaces between
+    ticks: line 9: a logarithmic axis can't include zero or a negative value
+
+    """
+
+  with_tool(() => {
+    expect run_command("--brief", input: input) == CommandResult { exit_code: 2, stdout, stderr }
+  })
+}
+
+test "whole, include and group can each only be there once" with scenarios {
+  twice = each("group,Group", "whole, WHOLE", "include,include")
+  with_tool(() => {
+    expect run_command("", input: "name,scale,min,max,{twice}\nA,linear,0,10,x,y\n")
+      == CommandResult { exit_code: 2, stderr: "ticks: line 1: two columns have the same name\n" }
+  })
+}
+
+test "a group's name is shown as a chart's is, in messages too" with scenarios {
+  long = "é ".repeat(600)
+  (name, shown) = ("\"{long}\"\"\\\n\t\u{1b}[1m\"", "{long}\"\\\u{fffd}\u{fffd}\u{fffd}[1m")
+  input = "name,scale,min,max,group\n{name},linear,1,2,{name}\n"
+  with_tool(() => {
+    lines = run_command("", input: input).stdout.lines()
+    expect lines[0].starts_with("{shown}: ") and lines[1].ends_with("px, group {shown}")
+
+    message = "group {shown}: its charts differ in scale or in being whole"
+    expect run_command("", input: "{input}b,log,1,2,{name}\n").stderr
+      == "ticks: line 2: {message}\nticks: line 5: {message}\n"
+  })
+}

@@ -1,9 +1,15 @@
 // Words the report.
 import printf
 import ./changes { Change, Comparison }
-import ./charts { Chart }
+import ./charts { BadRow, Chart }
 import ./drawing
 import ./labels
+
+// Says why a row was set aside.
+pub fn complaint(row: BadRow) -> Text {
+  group = row.group else return "line {row.line}: {row.mistake.message}"
+  "line {row.line}: group {printf.replace_control_chars(group)}: {row.mistake.message}"
+}
 
 // One line that says how a chart changes.
 pub fn headline(chart: Chart, comparison: Comparison) -> Text {
@@ -25,6 +31,10 @@ fn requests(chart: Chart) -> Text {
   if chart.is_whole { text.add(", whole") }
   if not chart.included.is_empty() {
     text.add(", including {chart.included.map(point => point.written).join(" ")}")
+  }
+
+  if not chart.group.is_empty() {
+    text.add(", group {printf.replace_control_chars(chart.group)}")
   }
 
   text

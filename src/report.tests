@@ -1,7 +1,6 @@
-import ./changes
-import ./samples { chart }
+import ./samples { chart, compared }
 
-fn headline_of(row: Str) -> Text { headline(chart(row), changes.compare(chart(row))) }
+fn headline_of(row: Str) -> Text { headline(chart(row), compared(chart(row))) }
 
 test "a headline names the faults that are fixed" {
   expect headline_of("linear,2000000,2000002,160")
@@ -14,7 +13,7 @@ test "a headline warns of crowded labels" {
 
 test "a name can't add lines to the report" {
   odd = Chart { ..chart("linear,0,97,400"), name: "a\nb\u{1b}" }
-  expect headline(odd, changes.compare(odd)) == "a\u{fffd}b\u{fffd}: same (nothing changes)\n"
+  expect headline(odd, compared(odd)) == "a\u{fffd}b\u{fffd}: same (nothing changes)\n"
 }
 
 test "the summary counts each kind of change" {
@@ -28,6 +27,6 @@ test "the summary counts each kind of change" {
 
 test "an axis that can't be drawn gets a word in its place" {
   negative = chart("log,-2,-1,400")
-  expect details(negative, changes.compare(negative))
+  expect details(negative, compared(negative))
     == "  data    -2 to -1, logarithmic, 400 px\n  old     no usable axis\n  new     refused\n\n"
 }

@@ -1,5 +1,7 @@
 // Helpers for writing numbers, ranges and charts in tests.
+import ./changes { Comparison }
 import ./charts { Chart }
+import ./groups { Grouped }
 import ./number { Number }
 import ./scale { Range }
 
@@ -27,4 +29,9 @@ pub fn chart(row: Str, more_columns: [Str] = []) -> Chart {
   for column in more_columns { header.add(",{column}") }
   saved = charts.read("{header}\nsample,{row}") catch _ { panic("a sample is CSV") }
   saved.charts[0]
+}
+
+// Compares a chart's axes, as if it were alone in its file.
+pub fn compared(alone: Chart) -> Comparison {
+  changes.compare(alone, Grouped.of(charts.Saved { charts: [alone], bad_rows: [] }).axis_of(0))
 }
