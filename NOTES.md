@@ -1,7 +1,7 @@
 # Notes
 
 ## Open questions
-- **How long may a whole chart's step get, when its data is so narrow that every whole axis is more than three quarters unused?** Steps of 1, 2, 5 and 10 are weighed, as they would be for the whole numbers around the data. So 4.9 to 5.1 in 20 pixels gets 4, 6. But 1000.3 to 1000.4 in 20 pixels is reported as crowded with 1000, 1001, though 0, 1e7 would fit.
+- **How long may a whole chart's step get, when its data is so narrow that every whole axis is more than three quarters unused?** Steps of 1, 2, 5 and 10 are weighed, as they would be for a span of 1, and one whose labels fit wins. So 4.9 to 5.1 in 20 pixels gets 4, 6. But 1000.3 to 1000.4 in 20 pixels is reported as crowded with 1000, 1001, though 0, 1e7 would fit. A logarithmic axis keeps its usual limit too, of four decades between ticks for each decade that the data touches.
 
 ## Rules that must always hold
 1. My data never runs off the scale: the axis reaches the smallest and the largest value, and every value in `include`.

@@ -81,6 +81,11 @@ def chart_that_fills_a_quarter():
     return "log", low, low.scaleb(rng.choice([20, 100, 200]) // 4), width
 
 
-makers = [everyday_chart, chart_that_just_fits, chart_that_fills_a_quarter]
-counts, _ = run([make() for make in makers for _ in range(2000)], check)
-assert len(counts) == 2 and min(counts.values()) >= 1000, counts
+def main():
+    makers = [everyday_chart, chart_that_just_fits, chart_that_fills_a_quarter]
+    counts, _ = run([make() for make in makers for _ in range(2000)], check)
+    assert len(counts) == 2 and min(counts.values()) >= 1000, counts
+
+
+if __name__ == "__main__":
+    main()
