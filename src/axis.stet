@@ -71,6 +71,8 @@ fn count_overlaps(ticks: [Number], written: [Text], scale: Scale, width: Width) 
 
 // The same ticks and labels, on a chart of another width.
 pub fn Axis.at_width(self, scale: Scale, width: Width) -> Axis {
+  claim result.ticks == @ticks and result.labels == @labels
+
   Axis { ..self, is_crowded: count_overlaps(@ticks, @labels, scale, width) > 0 }
 }
 

@@ -1,6 +1,7 @@
 // Classifies how a chart would change.
 import ./axis { Axis }
 import ./charts { Chart }
+import ./groups { suits }
 import ./linear
 import ./number { Number, at_most }
 import ./numerals
@@ -89,8 +90,9 @@ proof fn same_labels_are_in_place(was: OldAxis, now: Axis, chart: Chart) {
   old_axis.wider_is_still_apart(now.ticks[0], data.low, ends.low, ends.low, ends, width)
 }
 
-// `new_axis` is none if the chart is refused.
 pub fn compare(chart: Chart, take new_axis: Axis?) -> Comparison {
+  proved require (new_axis is none) == chart.is_refused()
+  proved require if new_axis is some(now) { suits(now.ticks, chart) }
   claim (result.change is :refused) == (chart.scale is :log and not chart.data.low.is_positive())
 
   // A chart that changes is never passed off as the same, and nor is one that was wrong.
@@ -120,10 +122,11 @@ pub fn compare(chart: Chart, take new_axis: Axis?) -> Comparison {
       and result.change.describes(was.printed_values(), now.ticks)
   }
 
-  // The new axis is for this chart's own data and scale.
+  // The new axis is for this chart's own data, included values and scale.
   claim (result.after is none) == (result.change is :refused)
   claim if result.after is some(now) {
     includes(now.ticks, chart.data)
+      and chart.is_reached_by(now.ticks)
       and (chart.scale is :log
         or linear.is_evenly_spaced(now.ticks) and linear.has_round_step(now.ticks))
   }

@@ -1,36 +1,73 @@
 // Reads saved charts from CSV.
 import csv
 import ./legacy { Width }
-import ./number { Number }
+import ./number { Number, at_most }
 import ./numerals { denotes }
-import ./scale { Range, Scale }
+import ./scale { Range, Scale, includes }
 
 const default_width: Width = 400
 
 // A value that a chart's axis has to reach.
 pub data Included { written: Text, value: Number }
 
-pub data Chart {
-  line: Int,
-  name: Text,
-  scale: Scale,
-  data: Range,
-  floats: (F64, F64),  // The ends of the data, as the C module gets them.
-  width: Width,
-  is_whole: Bool,
-  included: List<Included>,
-  group: Text,  // This is empty if the chart names no group.
+pub type Chart {
+  pub readonly line: Int,
+  pub readonly name: Text,
+  pub readonly scale: Scale,
+  pub readonly data: Range,
+  pub readonly floats: (F64, F64),  // The ends of the data, as the C module gets them.
+  pub readonly width: Width,
+  pub readonly is_whole: Bool,
+  pub readonly included: List<Included>,
+  pub readonly group: Text,  // This is empty if the chart names no group.
 }
+  claim if @scale is :log {
+    every point in @included { point.value.is_positive() }
+  }
 
 pub fn Chart.is_refused(self) -> Bool { @scale is :log and not @data.low.is_positive() }
 
 pub fn Chart.is_member(self) -> Bool { not @group.is_empty() and not @is_refused() }
 
+// Whether a range holds all of the chart's data and included values.
+pub spec fn Chart.is_within(self, range: Range) -> Bool {
+  range.covers(@data) and every point in @included { range.has(point.value) }
+}
+
 // The data, stretched to take in the included values.
 pub fn Chart.reach(self) -> Range {
+  claim @is_within(result)
+  claim if @scale is :log { result.low.is_positive() == @data.low.is_positive() }
+
   if @included.is_empty() { return @data }
   points = @included.map(point => Range { low: point.value, high: point.value })
-  @data.stretched_to(Range.covering(points))
+  around = Range.covering(points)
+  reach = @data.stretched_to(around)
+  prove every i in 0..points.size { reach.has(@included[i].value) } by {
+    scale.covers_is_transitive(reach, around, points[i])
+  }
+
+  reach
+}
+
+// Whether an axis with these ticks reaches all of the chart's data and included values.
+pub spec fn Chart.is_reached_by(self, ticks: [Number]) -> Bool {
+  opaque
+  includes(ticks, @data) and every point in @included {
+    at_most(ticks[0], point.value) and at_most(point.value, ticks[ticks.size - 1])
+  }
+}
+
+pub proof fn Chart.is_reached_through(self, range: Range, ticks: [Number]) {
+  require @is_within(range), includes(ticks, range)
+  claim @is_reached_by(ticks)
+
+  (first, last) = (ticks[0], ticks[ticks.size - 1])
+  scale.includes_what_is_covered(ticks, range, @data)
+  prove every point in @included { at_most(first, point.value) and at_most(point.value, last) } by {
+    number.at_most_is_transitive(first, range.low, point.value)
+    number.at_most_is_transitive(point.value, range.high, last)
+  }
 }
 
 pub table Mistake      | message: Str {
@@ -69,9 +106,22 @@ table read_whole(lower_case: Str) -> Bool? {
   else       => none
 }
 
+// Whether there's one value for each word, which is exactly what that word stands for.
+spec fn lists(words: [Str], included: [Included]) -> Bool {
+  included.size == words.size and every i in 0..words.size { denotes(words[i], included[i].value) }
+}
+
 fn read_included(cell: Str, scale: Scale) -> List<Included> {
+  claim if succeeds { lists(cell.words().list(), result) }
+  claim if succeeds and scale is :log {
+    every point in result { point.value.is_positive() }
+  }
+
   var included = List<Included>()
-  for written in cell.words().list() {
+  words = cell.words().list()
+  for at, written in words {
+    invariant lists(words[..at], included)
+
     (value, _) = read_value(written) else fail Mistake.bad_include
     if scale is :log and not value.is_positive() { fail Mistake.include_not_positive }
     included.push(Included { written, value })
@@ -127,6 +177,9 @@ fn optional_cell(row: [Text], column: Size?) -> Str {
 fn read_chart(row: [Text], columns: Columns, line: Int) -> Chart {
   claim if succeeds { denotes(row[columns.min].trim(), result.data.low) }
   claim if succeeds { denotes(row[columns.max].trim(), result.data.high) }
+  claim if succeeds and columns.include is some(at) {
+    lists(row[at].trim().words().list(), result.included)
+  }
 
   scale = Scale.from_name(row[columns.scale].trim().lower_ascii()) else fail Mistake.bad_scale
   (low, low_float) = read_value(row[columns.min].trim()) else fail Mistake.bad_min

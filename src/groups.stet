@@ -1,7 +1,18 @@
 // Gives each chart its new axis, which the members of a group share.
 import ./axis { Axis }
 import ./charts { BadRow, Chart, Saved }
-import ./scale { Range }
+import ./linear
+import ./number { Number }
+import ./scale { Range, includes_what_is_covered }
+
+// What every chart is promised of its new ticks, whether or not it shares them.
+pub spec fn suits(ticks: [Number], chart: Chart) -> Bool {
+  opaque
+  chart.is_reached_by(ticks) and match chart.scale {
+    :linear => linear.is_evenly_spaced(ticks) and linear.has_round_step(ticks)
+    :log => every tick in ticks { tick.coefficient.value() > 0 }
+  }
+}
 
 // Only the groups' axes are chosen ahead of the report. Any other is chosen when it's asked for.
 pub type Grouped {
@@ -9,28 +20,114 @@ pub type Grouped {
   pub readonly bad_rows: List<BadRow>,
   axes: Map<Text, Axis>,
 }
+  claim every chart in @charts {
+    if chart.is_member() {
+      @axes.get(chart.group) is some(found) and suits(found.ticks, chart)
+    }
+  }
+
+spec fn are_alike(a: Chart, b: Chart) -> Bool { a.scale == b.scale and a.is_whole == b.is_whole }
 
 // Returns none if the members differ in scale or in being whole.
 fn shared_axis(members: [Chart]) -> Axis? {
+  claim (result is not none) == every a in members {
+    every b in members { are_alike(a, b) }
+  }
+
+  claim if result is some(found) {
+    every member in members { suits(found.ticks, member) }
+  }
+
   (scale, is_whole) = (members[0].scale, members[0].is_whole)
   if members.any(member => member.scale != scale or member.is_whole != is_whole) { return none }
 
-  reach = Range.covering(members.map(member => member.reach()))
+  reaches = members.map(member => member.reach())
+  reach = Range.covering(reaches)
   narrowest = members.min_by(member => member.width) else panic("a group has a member")
-  axis.choose(scale, reach, narrowest.width, is_whole) catch _ { panic("no member is refused") }
+  chosen = axis.choose(scale, reach, narrowest.width, is_whole) catch _ {
+    panic("no member is refused")
+  }
+
+  // The axis includes the group's reach, which covers each member's.
+  prove every i in 0..members.size { suits(chosen.ticks, members[i]) } by {
+    includes_what_is_covered(chosen.ticks, reach, reaches[i])
+    members[i].is_reached_through(reaches[i], chosen.ticks)
+  }
+
+  chosen
+}
+
+// Whether a chart is in a group whose members differ in scale or in being whole.
+pub spec fn is_mixed(chart: Chart, all: [Chart]) -> Bool {
+  opaque
+  chart.is_member() and any other in all {
+    other.is_member() and other.group == chart.group and not are_alike(chart, other)
+  }
+}
+
+// Returns the axis of each group that can have one.
+fn shared_axes(all: [Chart]) -> Map<Text, Axis> {
+  claim every chart in all {
+    is_mixed(chart, all) == (chart.is_member() and not result.has(chart.group))
+  }
+
+  claim every chart in all {
+    if chart.is_member() and result.get(chart.group) is some(found) { suits(found.ticks, chart) }
+  }
+
+  all_members = all.filter(chart => chart.is_member())
+  prove every member in all_members {
+    member.is_member() and any chart in all { identical(member, chart) }
+  }
+
+  groups = all_members.group_by(chart => chart.group)
+  var axes = Map<Text, Axis>()
+  for name, members in groups {
+    invariant every key, _ in axes { not _rest.has(key) }
+    invariant every chart in all {
+      if chart.is_member() and not _rest.has(chart.group) {
+        is_mixed(chart, all) == not axes.has(chart.group)
+      }
+    }
+
+    invariant every chart in all {
+      if chart.is_member() and axes.get(chart.group) is some(found) { suits(found.ticks, chart) }
+    }
+
+    // These members are all of the group's, and no others.
+    prove identical(members, all_members.filter(chart => chart.group == name))
+    prove every member in members {
+      any chart in all_members { identical(member, chart) }
+    }
+
+    prove every chart in all {
+      if chart.is_member() and chart.group == name {
+        any member in members { identical(member, chart) }
+      }
+    }
+
+    prove every member in members {
+      member.is_member() and member.group == name and any chart in all { identical(member, chart) }
+    }
+
+    if shared_axis(members) is some(found) { axes[name] = found }
+  }
+
+  axes
 }
 
 // The members of a group that can't share an axis become bad rows.
 pub fn Grouped.of(take saved: Saved) -> Grouped {
-  var axes = Map<Text, Axis>()
-  for name, members in saved.charts
-      .filter(chart => chart.is_member())
-      .group_by(chart => chart.group) {
-    if shared_axis(members) is some(found) { axes[name] = found }
-  }
+  spec all = (old saved).charts
+  claim identical(result.charts, all.filter(chart => not is_mixed(chart, all)))
+  claim result.charts.size + result.bad_rows.size == all.size + (old saved).bad_rows.size
 
+  axes = shared_axes(saved.charts)
   var charts = List<Chart>(), bad_rows = take saved.bad_rows
-  for chart in take saved.charts {
+  for at, chart in take saved.charts {
+    invariant identical(charts, all[..at].filter(other => not is_mixed(other, all)))
+    invariant charts.size + bad_rows.size == at + (old saved).bad_rows.size
+
     if chart.is_member() and not axes.has(chart.group) {
       bad_rows.push(BadRow { line: chart.line, mistake: :mixed_group, group: chart.group })
     } else {
@@ -44,9 +141,25 @@ pub fn Grouped.of(take saved: Saved) -> Grouped {
 
 // Returns the new axis of one of the charts, or none if it's refused.
 pub fn Grouped.axis_of(self, index: Size) -> Axis? {
+  require index < @charts.size
+  claim (result is none) == @charts[index].is_refused()
+  claim if result is some(found) { suits(found.ticks, @charts[index]) }
+
+  // A member's ticks and labels depend on nothing but its group's name.
+  claim if result is some(found) and @charts[index].group != "" {
+    @axes.get(@charts[index].group) is some(common)
+      and found.ticks == common.ticks
+      and found.labels == common.labels
+  }
+
   chart = @charts[index]
   if chart.is_member() { return @axes[chart.group].at_width(chart.scale, chart.width) }
-  axis.choose(chart.scale, chart.reach(), chart.width, chart.is_whole) catch axis.NotPositive(_) {
+
+  reach = chart.reach()
+  own = axis.choose(chart.scale, reach, chart.width, chart.is_whole) catch axis.NotPositive(_) {
     return none
   }
+
+  proof chart.is_reached_through(reach, own.ticks)
+  own
 }

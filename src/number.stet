@@ -49,6 +49,15 @@ pub proof fn at_most_when_lined_up(a: Number, b: Number, low: Int) {
   order_is_kept(a.coefficient.value(), a.exponent, b.coefficient.value(), b.exponent, low)
 }
 
+pub proof fn at_most_is_transitive(a: Number, b: Number, c: Number) {
+  claim if at_most(a, b) and at_most(b, c) { at_most(a, c) }
+
+  low = min(a.exponent, min(b.exponent, c.exponent))
+  at_most_when_lined_up(a, b, low)
+  at_most_when_lined_up(b, c, low)
+  at_most_when_lined_up(a, c, low)
+}
+
 // Each of some rising values is greater than all of those before it, and not just its neighbor.
 pub proof fn later_is_greater(values: [Number], earlier: Int, later: Int) {
   require rises(values), 0 <= earlier < later < values.size

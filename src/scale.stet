@@ -14,18 +14,53 @@ pub fn Range.of_ticks(ticks: [Number]) -> Range {
   Range { low: ticks[0], high: ticks[ticks.size - 1] }
 }
 
+pub spec fn Range.has(self, value: Number) -> Bool {
+  opaque
+  at_most(@low, value) and at_most(value, @high)
+}
+
+pub spec fn Range.covers(self, inner: Range) -> Bool {
+  opaque
+  at_most(@low, inner.low) and at_most(inner.high, @high)
+}
+
+pub proof fn covers_is_transitive(outer: Range, middle: Range, inner: Range) {
+  claim if outer.covers(middle) and middle.covers(inner) { outer.covers(inner) }
+
+  number.at_most_is_transitive(outer.low, middle.low, inner.low)
+  number.at_most_is_transitive(inner.high, middle.high, outer.high)
+}
+
 // The shortest range that covers all of these. Taking them by halves keeps a number with very many
 // digits from being compared with every other one.
 pub fn Range.covering(ranges: [Range]) -> Range {
   require ranges.size > 0
+  claim every range in ranges { result.covers(range) }
+  claim any range in ranges { range.low == result.low }
+  claim any range in ranges { range.high == result.high }
 
   if ranges.size == 1 { return ranges[0] }
   middle = ranges.size / 2
   (a, b) = (Range.covering(ranges[..middle]), Range.covering(ranges[middle..]))
-  a.stretched_to(b)
+  both = a.stretched_to(b)
+
+  // Each range is inside the cover of its half.
+  prove every i in 0..ranges.size { both.covers(ranges[i]) } by {
+    prove if i < middle {
+      a.covers(ranges[..middle][i])
+    } else {
+      b.covers(ranges[middle..][i - middle])
+    }
+
+    covers_is_transitive(both, if i < middle { a } else { b }, ranges[i])
+  }
+
+  both
 }
 
 pub fn Range.stretched_to(self, other: Range) -> Range {
+  claim result.covers(self) and result.covers(other)
+
   Range {
     low: if @low.compare(other.low) <= 0 { @low } else { other.low },
     high: if @high.compare(other.high) >= 0 { @high } else { other.high },
@@ -45,6 +80,14 @@ pub data Proposal { ticks: List<Number>, roundness_cost: F64 }
 // Whether an axis with these ticks has a length, and reaches both ends of the data.
 pub spec fn includes(ticks: [Number], data: Range) -> Bool {
   ticks.size >= 2 and at_most(ticks[0], data.low) and at_most(data.high, ticks[ticks.size - 1])
+}
+
+pub proof fn includes_what_is_covered(ticks: [Number], outer: Range, inner: Range) {
+  require includes(ticks, outer), outer.covers(inner)
+  claim includes(ticks, inner)
+
+  number.at_most_is_transitive(ticks[0], outer.low, inner.low)
+  number.at_most_is_transitive(inner.high, outer.high, ticks[ticks.size - 1])
 }
 
 // The logarithm of upper / lower, which may be beyond any float. It's exact if that's a power of
