@@ -3,7 +3,7 @@ import ./labels
 import ./legacy { Font, Width }
 import ./linear
 import ./logarithmic
-import ./number { Number, rises }
+import ./number { Number, are_whole, rises }
 import ./numerals { says_exactly }
 import ./scale { Proposal, Range, Scale, Share, includes }
 
@@ -99,6 +99,7 @@ fn rate(proposal: Proposal, scale: Scale, data: Range, width: Width) -> Rating {
 pub fn choose(scale: Scale, data: Range, width: Width, is_whole: Bool = false) -> Axis {
   claim fails == (scale is :log and data.low.coefficient.value() <= 0)
   claim if succeeds { includes(result.ticks, data) }
+  claim if succeeds and is_whole { are_whole(result.ticks) }
   claim if succeeds and scale is :linear { linear.is_evenly_spaced(result.ticks) }
   claim if succeeds and scale is :linear { linear.has_round_step(result.ticks) }
   claim if succeeds and scale is :log {

@@ -3,7 +3,7 @@ import ./axis { Axis }
 import ./charts { Chart }
 import ./groups { suits }
 import ./linear
-import ./number { Number, at_most }
+import ./number { Number, are_whole, at_most }
 import ./numerals
 import ./old_axis { Fault, OldAxis, is_half_a_pixel_above, is_half_a_pixel_apart }
 import ./scale { includes }
@@ -130,6 +130,8 @@ pub fn compare(chart: Chart, take new_axis: Axis?) -> Comparison {
       and (chart.scale is :log
         or linear.is_evenly_spaced(now.ticks) and linear.has_round_step(now.ticks))
   }
+
+  claim if result.after is some(now) and chart.is_whole { are_whole(now.ticks) }
 
   before = OldAxis.of(chart)
   faults: List<Fault> = if before is some(drawn) { drawn.faults(chart) } else { [:no_axis] }

@@ -2,13 +2,13 @@
 import ./axis { Axis }
 import ./charts { BadRow, Chart, Saved }
 import ./linear
-import ./number { Number }
+import ./number { Number, are_whole }
 import ./scale { Range, includes_what_is_covered }
 
 // What every chart is promised of its new ticks, whether or not it shares them.
 pub spec fn suits(ticks: [Number], chart: Chart) -> Bool {
   opaque
-  chart.is_reached_by(ticks) and match chart.scale {
+  chart.is_reached_by(ticks) and (are_whole(ticks) or not chart.is_whole) and match chart.scale {
     :linear => linear.is_evenly_spaced(ticks) and linear.has_round_step(ticks)
     :log => every tick in ticks { tick.coefficient.value() > 0 }
   }

@@ -1,5 +1,5 @@
 // Proposes ticks that are consecutive multiples of one round step.
-import ./number { Number, at_most, rises }
+import ./number { Number, are_whole, at_most, rises }
 import ./scale { Proposal, Range, includes, max_intervals }
 
 // With a step of more than six times the data's span, too much of any axis would be empty.
@@ -49,6 +49,7 @@ fn multiples_around(data: Range, step: Number) -> List<Number> {
   claim includes(result, data)
   claim is_evenly_spaced(result) and rises(result)
   claim if step.coefficient.value() is 1 | 2 | 25 | 5 { has_round_step(result) }
+  claim if step.exponent >= 0 { are_whole(result) }
 
   var first = data.low.steps_below(step), last = data.high.steps_above(step)
   if first.compare(last) >= 0 {
@@ -82,6 +83,9 @@ pub fn proposals(data: Range, is_whole: Bool = false) -> List<Proposal> {
   }
 
   claim every proposal in result { has_round_step(proposal.ticks) }
+  claim if is_whole {
+    every proposal in result { are_whole(proposal.ticks) }
+  }
 
   if data.is_flat() {
     last_digit = Number(1, if is_whole { max(data.low.exponent, 0) } else { data.low.exponent })

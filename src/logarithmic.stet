@@ -1,13 +1,16 @@
 // Proposes ticks for a logarithmic axis.
 import ./linear
-import ./number { Number, at_most, rises }
+import ./number { Number, are_whole, at_most, rises }
 import ./scale { Proposal, Range, includes, max_intervals }
 
 // Evenly spaced values suit data within a decade or so, but don't look logarithmic.
 const even_values_cost = 0.3
 
 type Digit = Int where 1 <= it <= 9
-type Digits = List<Digit> where it.size > 0 and every i in 1..it.size { it[i - 1] < it[i] }
+
+type Digits = List<Digit>
+  where it.size > 0 and it[0] == 1 and every i in 1..it.size { it[i - 1] < it[i] }
+
 type Stride = Int where it >= 1
 
 // An endless series of ticks: these digits in every decade that's a multiple of the stride.
@@ -34,19 +37,31 @@ proof fn Ladder.next_rung_is_higher(self, index: Int) {
   }
 }
 
+// Whether the data starts at 1 or above, and doesn't end there.
+spec fn is_past_one(data: Range) -> Bool { data.low.is_at_least_one() and data.high.is_above_one() }
+
 // Returns the rungs from the last at or below the data to the first at or above it. If all of the
 // data is on one rung, that gets a neighbor on each side.
 fn Ladder.rungs_around(self, data: Range) -> List<Number> {
   claim includes(result, data) and rises(result)
   claim every tick in result { tick.is_positive() }
+  claim if is_past_one(data) { are_whole(result) }
 
   least_margin = if data.is_flat() { 1 } else { 0 }
   var index = (data.low.magnitude().floor_div(@stride) + 1) * @digits.size
-  while data.low.compare(@rung(index)) < least_margin { index -= 1 }
+  while data.low.compare(@rung(index)) < least_margin {
+    // Rung 0 is 1, so the search stops there at the latest.
+    invariant if is_past_one(data) { index >= 0 }
+
+    proof number.at_most_is_transitive(data.high, data.low, @rung(0))
+
+    index -= 1
+  }
 
   var ticks: List<Number> = [@rung(index)]
   loop {
     invariant ticks.size > 0 and ticks[ticks.size - 1] == @rung(index) and rises(ticks)
+    invariant if is_past_one(data) { index >= 0 and are_whole(ticks) }
 
     index += 1
     proof @next_rung_is_higher(index - 1)
@@ -95,6 +110,10 @@ pub fn proposals(data: Range, is_whole: Bool = false) -> List<Proposal> {
     includes(proposal.ticks, data)
       and rises(proposal.ticks)
       and every tick in proposal.ticks { tick.is_positive() }
+  }
+
+  claim if is_whole {
+    every proposal in result { are_whole(proposal.ticks) }
   }
 
   // Flat data gets a tick on each side, but there's no whole one below 1.

@@ -22,6 +22,15 @@ pub spec fn rises(values: [Number]) -> Bool {
   every i in 1..values.size { not at_most(values[i], values[i - 1]) }
 }
 
+pub spec fn Number.is_at_least_one(self) -> Bool { @lined_up(0) >= big.power(10, -@exponent) }
+
+pub spec fn Number.is_above_one(self) -> Bool { @lined_up(0) > big.power(10, -@exponent) }
+
+// Whether each of these is a whole number, with no decimal places.
+pub spec fn are_whole(values: [Number]) -> Bool {
+  every value in values { value.exponent >= 0 }
+}
+
 // Two decimals compare the same way at any exponent that's low enough for both.
 pub proof fn order_is_kept(a: Int, a_exponent: Int, b: Int, b_exponent: Int, low: Int) {
   require low <= a_exponent, low <= b_exponent
@@ -124,7 +133,14 @@ pub fn Number.is_positive(self) -> Bool {
 pub fn Number.is_below_one(self) -> Bool { @compare(Number(1, 0)) < 0 }
 
 // The power of ten of the first digit: 2 for 350, and -2 for 0.035.
-pub fn Number.magnitude(self) -> Int { @exponent + @coefficient.magnitude.decimal().size - 1 }
+pub fn Number.magnitude(self) -> Int {
+  claim if @is_at_least_one() { result >= 0 }
+
+  digits = @coefficient.magnitude.decimal()
+  proof decimal_back(@coefficient.magnitude.value())
+  proof numerals.is_below_power(digits, -@exponent)
+  @exponent + digits.size - 1
+}
 
 pub fn Number.line_up(self, exponent: Int) -> Integer {
   claim result.value() == @lined_up(exponent)

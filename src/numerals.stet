@@ -73,6 +73,15 @@ pub proof fn leading_zeros_add_nothing(count: Int, digits: [u8]) {
   }
 }
 
+// A number with at most this many digits is less than ten to that power.
+pub proof fn is_below_power(digits: [u8], count: Int) {
+  require is_digits(digits)
+  decreases digits.size
+  claim if digits.size <= count { value_of_digits(digits, 10) < big.power(10, count) }
+
+  if digits.size > 0 { is_below_power(digits[..digits.size - 1], count - 1) }
+}
+
 spec fn mantissa_of(has_minus: Bool, whole: [u8], fraction: [u8]) -> [u8] {
   sign: [u8] = if has_minus { ['-'] } else { [] }
   if fraction.size == 0 { sign + whole } else { sign + whole + ['.'] + fraction }
