@@ -115,6 +115,15 @@ pub fn compare(chart: Chart, take new_axis: Axis?) -> Comparison {
     result.faults == [:no_axis]
   }
 
+  // The old bar is this chart's own, and runs off the scale when it's out by half a pixel.
+  claim if result.before is some(was) { was.has_the_data_of(chart) }
+  claim if result.before is some(was) and chart.scale is :linear {
+    result.faults.has(:off_top)
+        == is_half_a_pixel_above(was.data.high, was.ends.high, was.ends, chart.width)
+      and result.faults.has(:off_bottom)
+        == is_half_a_pixel_above(was.ends.low, was.data.low, was.ends, chart.width)
+  }
+
   // Any other change is named by how the ticks move.
   claim if result.change is :rescaled | :respaced | :relabeled {
     result.before is some(was)

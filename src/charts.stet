@@ -7,6 +7,14 @@ import ./scale { Range, Scale, includes }
 
 const default_width: Width = 400
 
+// Whether this float is what a numeral for this value is read as.
+pub spec fn rounds_to(value: Number, float: F64) -> Bool {
+  opaque
+  any text: Text {
+    denotes(text, value) and identical(text.to_float(), some(float))
+  }
+}
+
 // A value that a chart's axis has to reach.
 pub data Included { written: Text, value: Number }
 
@@ -21,6 +29,7 @@ pub type Chart {
   pub readonly included: List<Included>,
   pub readonly group: Text,  // This is empty if the chart names no group.
 }
+  claim rounds_to(@data.low, @floats.0) and rounds_to(@data.high, @floats.1)
   claim if @scale is :log {
     every point in @included { point.value.is_positive() }
   }
@@ -91,6 +100,8 @@ pub data MissingColumn { name: Text }
 // A number that overflows a double, or vanishes in one, can't be in a chart that the C module drew.
 // Refusing it also keeps a few bytes such as 1e999999999 from standing for a billion digits.
 fn read_value(text: Str) -> (Number, F64)? {
+  claim if result is some((value, rounded)) { denotes(text, value) and rounds_to(value, rounded) }
+
   (exact, float) = (try Number.read(text), try text.to_float())
   if not float.is_finite() or (float == 0.0 and not exact.is_zero()) { return none }
   (exact, float)

@@ -1,5 +1,5 @@
 // What the C module draws for a chart today, and what's wrong with it.
-import ./charts { Chart }
+import ./charts { Chart, rounds_to }
 import ./labels
 import ./legacy { FloatTicks }
 import ./number { Number, at_most }
@@ -89,10 +89,20 @@ proof fn any_unit_will_do(upper: Number, lower: Number, ends: Range, width: Int,
 // Returns the shortest decimal that gives this float, or none if it isn't finite.
 fn decimal_of(float: F64) -> Number? { Number.read("{float}") }
 
+// Whether the old bar's ends are the chart's own min and max, each rounded to a float and back.
+pub spec fn OldAxis.has_the_data_of(self, chart: Chart) -> Bool {
+  (low, high) = chart.floats
+  rounds_to(chart.data.low, low)
+    and decimal_of(low) == some(@data.low)
+    and rounds_to(chart.data.high, high)
+    and decimal_of(high) == some(@data.high)
+}
+
 // Returns none if the C module's ticks don't make a scale: there are too few, they're all at one
 // value, or a float overflowed or vanished.
 pub fn OldAxis.of(chart: Chart) -> OldAxis? {
   claim if result is some(axis) { axis.has_a_scale() }
+  claim if result is some(axis) { axis.has_the_data_of(chart) }
 
   (low, high) = chart.floats
   found = match chart.scale {

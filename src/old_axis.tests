@@ -57,3 +57,27 @@ test "floats can fail to make a scale at all" {
   expect faults_of("log,1e307,1.7e308,400") == "none drawn"
   expect faults_of("log,-5,-1,400") == "none drawn"
 }
+
+// The claims leave this rounding to tests.
+fn rounded(text: Str) -> Number? { decimal_of(try text.to_float()) }
+
+test "a value is rounded to the shortest decimal that gives its nearest float" {
+  expect rounded("0.1") == exact("0.1")
+  expect rounded("-0") == exact("0")
+  expect rounded("0.30000000000000004") == exact("0.30000000000000004")
+  expect rounded("-1.00000000000000000001") == exact("-1")
+  expect rounded("9007199254740993") == exact("9007199254740992")
+  expect rounded("1700000000000004200") == exact("1.700000000000004e18")
+  expect rounded("3e-324") == exact("5e-324")
+  expect rounded("1.7976931348623158e308") == exact("1.7976931348623157e308")
+}
+
+test "rounding leaves a value of few digits alone" (coefficient: i32, exponent: i8) {
+  text = "{coefficient}e{exponent}"
+  expect rounded(text) == exact(text)
+}
+
+test "a float's decimal gives that float again" (float: F64) {
+  again = decimal_of(float).map(value => labels.write([value])[0])
+  expect if again is some(text) { text.to_float() == float } else { not float.is_finite() }
+}
