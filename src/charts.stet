@@ -71,6 +71,7 @@ pub proof fn Chart.is_reached_through(self, range: Range, ticks: [Number]) {
   require @is_within(range), includes(ticks, range)
   claim @is_reached_by(ticks)
 
+  // Each value is inside the range, which is between the first tick and the last.
   (first, last) = (ticks[0], ticks[ticks.size - 1])
   scale.includes_what_is_covered(ticks, range, @data)
   prove every point in @included { at_most(first, point.value) and at_most(point.value, last) } by {
@@ -129,10 +130,7 @@ fn read_included(cell: Str, scale: Scale) -> List<Included> {
   }
 
   var included = List<Included>()
-  words = cell.words().list()
-  for at, written in words {
-    invariant lists(words[..at], included)
-
+  for written in cell.words().list() {
     (value, _) = read_value(written) else fail Mistake.bad_include
     if scale is :log and not value.is_positive() { fail Mistake.include_not_positive }
     included.push(Included { written, value })

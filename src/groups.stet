@@ -90,10 +90,6 @@ fn shared_axes(all: [Chart]) -> Map<Text, Axis> {
       }
     }
 
-    invariant every chart in all {
-      if chart.is_member() and axes.get(chart.group) is some(found) { suits(found.ticks, chart) }
-    }
-
     // These members are all of the group's, and no others.
     prove identical(members, all_members.filter(chart => chart.group == name))
     prove every member in members {
@@ -124,10 +120,7 @@ pub fn Grouped.of(take saved: Saved) -> Grouped {
 
   axes = shared_axes(saved.charts)
   var charts = List<Chart>(), bad_rows = take saved.bad_rows
-  for at, chart in take saved.charts {
-    invariant identical(charts, all[..at].filter(other => not is_mixed(other, all)))
-    invariant charts.size + bad_rows.size == at + (old saved).bad_rows.size
-
+  for chart in take saved.charts {
     if chart.is_member() and not axes.has(chart.group) {
       bad_rows.push(BadRow { line: chart.line, mistake: :mixed_group, group: chart.group })
     } else {

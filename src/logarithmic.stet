@@ -61,7 +61,6 @@ fn Ladder.rungs_around(self, data: Range) -> List<Number> {
   var ticks: List<Number> = [@rung(index)]
   loop {
     invariant ticks.size > 0 and ticks[ticks.size - 1] == @rung(index) and rises(ticks)
-    invariant if is_past_one(data) { index >= 0 and are_whole(ticks) }
 
     index += 1
     proof @next_rung_is_higher(index - 1)

@@ -61,6 +61,7 @@ pub proof fn at_most_when_lined_up(a: Number, b: Number, low: Int) {
 pub proof fn at_most_is_transitive(a: Number, b: Number, c: Number) {
   claim if at_most(a, b) and at_most(b, c) { at_most(a, c) }
 
+  // At one exponent the three are whole numbers.
   low = min(a.exponent, min(b.exponent, c.exponent))
   at_most_when_lined_up(a, b, low)
   at_most_when_lined_up(b, c, low)
@@ -137,7 +138,6 @@ pub fn Number.magnitude(self) -> Int {
   claim if @is_at_least_one() { result >= 0 }
 
   digits = @coefficient.magnitude.decimal()
-  proof decimal_back(@coefficient.magnitude.value())
   proof numerals.is_below_power(digits, -@exponent)
   @exponent + digits.size - 1
 }

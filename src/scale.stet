@@ -27,6 +27,7 @@ pub spec fn Range.covers(self, inner: Range) -> Bool {
 pub proof fn covers_is_transitive(outer: Range, middle: Range, inner: Range) {
   claim if outer.covers(middle) and middle.covers(inner) { outer.covers(inner) }
 
+  // The low ends are in order, and so are the high ones.
   number.at_most_is_transitive(outer.low, middle.low, inner.low)
   number.at_most_is_transitive(inner.high, middle.high, outer.high)
 }
@@ -86,6 +87,7 @@ pub proof fn includes_what_is_covered(ticks: [Number], outer: Range, inner: Rang
   require includes(ticks, outer), outer.covers(inner)
   claim includes(ticks, inner)
 
+  // Each end of the outer range lies between a tick and that end of the inner one.
   number.at_most_is_transitive(ticks[0], outer.low, inner.low)
   number.at_most_is_transitive(inner.high, outer.high, ticks[ticks.size - 1])
 }
