@@ -24,6 +24,18 @@ Picks round numbers for chart axes in exact decimals, and reports which saved ch
 
 The input is CSV with the columns `name`, `scale` (`linear` or `log`), `min`, `max` and, optionally, `width`, which is the axis's length in pixels (400 if it's left out). Numbers may have any count of digits, and an exponent, within the range of a double.
 
+Three more optional columns say what a chart's axis needs. An empty cell asks for nothing. examples/needs.csv has a sample of each.
+
+| Column | Meaning |
+|-|-|
+| whole | `yes` or `no`. With `yes`, every tick is a whole number, though the data needn't be. A logarithmic chart that would have to reach between 0 and 1 is then a bad row. |
+| include | Numbers that the axis has to reach, separated by spaces, such as 0 for bars. On a logarithmic scale they have to be above 0. |
+| group | A name, in which case matters. Charts with the same one share an axis, chosen for all of their data and included values at the narrowest one's width. If they differ in scale or in being whole, each is a bad row. Bad rows and refused charts aren't members. |
+
+They only affect the new axis. Both bars still show the chart's own data, and its `data` line says what it asked for:
+
+    data    35 to 97, linear, 400 px, whole, including 0 1.2e2, group Stores
+
 Each chart gets the first of these that applies:
 
 | Change | Meaning |
@@ -39,7 +51,9 @@ It exits with 0, with 1 if an axis was refused, with 2 if a row or the input cou
 
 ## What's proved
 These hold for every axis that's chosen, whatever widths the C module reports:
-- The first tick is at or below the smallest value, and the last is at or above the largest. Those values are exactly the decimals in the chart's `min` and `max` cells.
+- The first tick is at or below the smallest value, and the last is at or above the largest. Those values are exactly the decimals in the chart's `min`, `max` and `include` cells, whether or not it's in a group.
+- Every tick of a whole chart is a whole number.
+- The members of a group have identical ticks and labels. A chart that was read is set aside exactly when it's a member of a group whose members differ in scale or in being whole. Each of those adds one bad row, and the rest keep their order.
 - Each tick is greater than the one before it, on both scales.
 - No two ticks have the same label. Each label stands for exactly its tick's value, and is never a negative zero. src/numerals.stet defines what a label stands for, apart from the code that writes it.
 - The ticks of a linear axis rise by exactly the same decimal step. That step is 1, 2, 2.5 or 5 times a power of ten, and every tick is a multiple of it, so an axis that crosses zero has a tick there.
@@ -49,12 +63,14 @@ These hold for every comparison, whatever ticks the C module reports:
 - A chart is reported as the same exactly when its old and new labels are identical and no fault was found in the old axis. It's reported as fixed exactly when a fault was found and it isn't refused.
 - Any other chart that isn't refused is rescaled exactly when its first or last label has another value, relabeled exactly when every label keeps its value, and otherwise respaced.
 - If the old axis has a usable scale, repeated labels and a negative zero are found exactly when it has them. If it has none, that's the only fault that's named.
-- On a linear axis, a misplaced label or data that runs off the scale is found exactly when it's out by half a pixel or more. That's for the data as today's chart has it, rounded to floats, and the rounding is only tested. If a linear chart is the same, each old tick is within half a pixel of the new one's value, and the exact data overhangs the old axis by less than that. On a logarithmic axis these distances use floats, and are only tested.
+- On a linear axis, a misplaced label or data that runs off the scale is found exactly when it's out by half a pixel or more. That's for the chart's own min and max, each rounded to a float as today's chart has it. Only the rounding itself, from a numeral to a float and back to its shortest decimal, is left to tests. If a linear chart is the same, each old tick is within half a pixel of the new one's value, and the exact data overhangs the old axis by less than that. On a logarithmic axis these distances use floats, and are only tested.
 
 The proofs end at the axes and the comparison, before anything is printed. They're about runs that finish: that the program never stops with a panic is only tested. None of the rules above depends on a check at run time.
 
 ## What's only tested
-- Splitting the CSV into cells, finding its columns, reading the scale and the width, and which rows are accepted.
+- Splitting the CSV into cells, finding its columns, reading the scale, the width, `whole` and the group's name, which rows are accepted, and the order and wording of the bad ones.
+- That included values and groups give the very axis that one stretched chart would get, and so that it doesn't depend on the order of the rows or on `--changed`.
+- That a whole chart gets the best whole axis, that one that's already whole stays, and that a chart that asks for nothing isn't affected by the others.
 - Giving the C module each chart's values as floats, and turning its floats into decimals.
 - Printing the report, including that each label is drawn under its own tick.
 - That labels keep 8 pixels apart or the report says that they're crowded, and that no other allowed axis would fit better. On a linear axis the gaps are measured exactly. On a logarithmic one they use floats, which are exact for whole decades. A tick's value never comes from a float.
@@ -62,7 +78,10 @@ The proofs end at the axes and the comparison, before anything is printed. They'
 - Telling when the old module has no usable axis.
 - All of the C code, which runs in a sandbox.
 
-Three scripts check what the built program prints, using Python's exact fractions, and floats for logarithms. They call the C module themselves, so they need `cc`.
+Four scripts check what the built program prints, using Python's exact fractions, and floats for logarithms. They call the C module themselves, so they need `cc`.
 - test/rules.py checks the ticks, both drawings, the old axis's faults and the change, for over 30,000 charts.
 - test/spacing.py measures the labels of 20,000 charts, and tries the other allowed axes for each crowded one.
 - test/choice.py rates every allowed axis for about 5,000 charts, most of them made to be at the limit for spacing or for wasted room.
+- test/needs.py checks `whole`, `include` and `group` against a plain model, for about 10,000 charts.
+
+test/large.py checks that 100,000 charts take about as long with groups as without.

@@ -96,6 +96,7 @@ fn rate(proposal: Proposal, scale: Scale, data: Range, width: Width) -> Rating {
   Rating { is_wasteful, overlaps: count_overlaps(ticks, labels.write(ticks), scale, width), cost }
 }
 
+// A logarithmic axis can't be whole if the data starts between 0 and 1, so rule that out first.
 pub fn choose(scale: Scale, data: Range, width: Width, is_whole: Bool = false) -> Axis {
   claim fails == (scale is :log and data.low.coefficient.value() <= 0)
   claim if succeeds { includes(result.ticks, data) }
