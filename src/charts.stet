@@ -36,7 +36,12 @@ pub type Chart {
 
 pub fn Chart.is_refused(self) -> Bool { @scale is :log and not @data.low.is_positive() }
 
-pub fn Chart.is_member(self) -> Bool { not @group.is_empty() and not @is_refused() }
+pub fn Chart.is_member(self) -> Bool {
+  // The claims about groups share this function with the code, so it has one of its own.
+  claim result == (@group.size > 0 and (@scale is :linear or @data.low.coefficient.value() > 0))
+
+  not @group.is_empty() and not @is_refused()
+}
 
 // Whether a range holds all of the chart's data and included values.
 pub spec fn Chart.is_within(self, range: Range) -> Bool {
