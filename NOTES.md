@@ -1,18 +1,20 @@
 # Notes
 
 ## Open questions
-- **How long may a whole chart's step get, when its data is so narrow that every whole axis is more than three quarters unused?** Steps of 1, 2, 5 and 10 are weighed, as they would be for a span of 1, and one whose labels fit wins. So 4.9 to 5.1 in 20 pixels gets 4, 6. But 1000.3 to 1000.4 in 20 pixels is reported as crowded with 1000, 1001, though 0, 1e7 would fit. A logarithmic axis keeps its usual limit too, of four decades between ticks for each decade that the data touches.
+- **What should `--short` write for a tick that needs more than three digits?** The ticket allows three before the letter, but rounding would break rules 2 and 5: 2000000, 2000001 and 2000002 would all be 2M. So such a tick keeps its letter and every digit that it needs, as in 102.5k and 2.000001M, and its axis is weighed by those labels. There are never more than three digits before the point. The alternative is to leave such an axis with its usual labels, which can be shorter.
 
 ## Rules that must always hold
 1. My data never runs off the scale: the axis reaches the smallest and the largest value, and every value in `include`.
 2. No two ticks have the same label.
 3. The ticks of a linear axis are exactly evenly spaced, in decimal.
 4. A logarithmic axis is refused when my data includes zero or a negative value, and nothing else is refused.
-5. A label says exactly where its tick is, and is never a negative zero.
+5. A label says exactly where its tick is, and is never a negative zero. 25k stands for 25000.
 6. A chart is only reported as the same if it would look the same.
 7. Every tick of a whole chart is a whole number.
 8. The members of a group have identical ticks and labels, whatever the order of the rows and whichever of them `--changed` hides.
 9. A chart that asks for nothing is reported as it would be without the columns `whole`, `include` and `group`, whatever the other charts ask for.
+10. Without `--short`, every report is exactly as it was before there was such an option.
+11. `--short` never changes the old axis, its faults, the `data` line, or which rows are bad or refused.
 
 ## Other rules
 - A linear step is 1, 2, 2.5 or 5 times a power of ten, and every tick is a multiple of it, so an axis that crosses zero has a tick there.
@@ -21,13 +23,17 @@
 - Labels keep 8 pixels apart, unless every axis that allows that would leave more than three quarters of its length unused. Then the axis with the fewest overlaps is used, and the report says that it's crowded.
 - If min equals max, the axis goes past that value on both sides. On a linear axis it goes by one in the last digit that isn't zero, however the value was written. So 5.37 gets 5.36, 5.37, 5.38; 100 gets 0, 100, 200; and 5.00 gets 4, 5, 6. Zero gets -1, 0, 1. It keeps that step even when its labels are crowded.
 - A whole chart gets the best of the axes whose ticks are all whole, so an axis that's already whole stays. Flat linear data between whole numbers gets those two, so 5.37 gets 5, 6. Flat logarithmic data at 1 gets 1, 10, which only goes past it on one side.
+- If a whole chart's data is so narrow that every whole axis is more than three quarters unused, steps of 1, 2, 5 and 10 are weighed, and no longer one, even when the labels are crowded. So 4.9 to 5.1 in 20 pixels gets 4, 6, and 1000.3 to 1000.4 is crowded with 1000, 1001. A logarithmic axis keeps its usual limit too, of four decades between ticks for each decade that the data touches.
 - A whole logarithmic chart is a bad row if the lowest of min and its included values is above 0 and below 1. If min is 0 or less, it's refused.
 - A chart with included values gets the axis that it would if min and max were stretched to take them in. Zero is never added unasked, so a bar chart has to include it.
 - An included value is read as min is. One that can't be read makes a bad row, and so does zero or less on a logarithmic scale, even if the data would be refused. Tabs and line breaks separate the values as spaces do.
 - A group's axis is the one that a single chart would get with all of its members' data and included values, at the narrowest member's width. A member is only crowded if the labels are too close at its own width.
 - Bad rows and refused charts aren't members of a group, though a refused chart's `data` line still names it. If the members differ in scale or in being whole, each is a bad row. An empty `whole` is the same as `no`.
 - The old axis and its faults come from the chart's own scale, min, max and width, and both bars show its own data, whatever it asks for.
-- An axis is written in scientific notation when that shortens its longest label by five characters or more.
+- An axis without short labels is written in scientific notation when that shortens its longest label by five characters or more.
+- With `--short`, a new axis on either scale gets short labels if it has a tick of 10,000 or more, none of 1e15 or more, and none above 0 and below 0.001. Signs are ignored.
+- On such an axis, a tick of 1,000 or more, ignoring its sign, takes the largest of `k`, `M`, `B` and `T` that it reaches. A smaller one is written in full, with no exponent. No fraction ends in a zero, so an axis may have 0.01, 500, 2.5k and 1M.
+- Each axis is weighed, and called crowded, by the labels that it would show. So `--short` may move the ticks too.
 - An old axis isn't at fault for a misplaced label or an overhang of less than half a pixel. It only has floats, so its ticks and its bar's ends are taken to be at the shortest decimals that give theirs.
 - A drawing is the same length whatever the chart's width, so its labels may take several lines where the real ones fit on one.
 - A row with a wrong value, or with min above max, is named on standard error, in line order, and the other rows are still compared. Malformed CSV stops the run before any report. That includes a row with more or fewer cells than the header, such as a line of only spaces.
