@@ -1,9 +1,22 @@
 // Writes the labels of ticks. Nothing here rounds, so different numbers get different labels.
+import big
 import ./number { Number }
 import ./numerals { Reading, is_digits, reading, says_exactly }
 
 // Scientific notation is harder to read, so it has to shorten the longest label by this much.
 const characters_worth_saving = 5
+
+// `short` asks for labels such as 25k and 1.5M, on the axes that suit them.
+pub type Style = usual | short
+
+// A short label counts in the largest of these that its tick reaches.
+table Unit  | letter: Str | power: Int {
+  ones      | ""          | 0
+  thousands | "k"         | 3
+  millions  | "M"         | 6
+  billions  | "B"         | 9
+  trillions | "T"         | 12
+}
 
 // Leaves out the point if there's no fraction, and the power of ten if it's 0.
 fn numeral(has_minus: Bool, whole: Str, fraction: Str, power: Int) -> Text {
@@ -21,26 +34,37 @@ fn numeral(has_minus: Bool, whole: Str, fraction: Str, power: Int) -> Text {
   text
 }
 
-// Writes as many decimal places as the number's exponent gives it, so 10 × 10^-1 is 1.0.
-fn plain_label(value: Number) -> Text {
-  claim says_exactly(result, value)
+// Writes digits × 10^exponent with no power of ten, and as many places as the exponent gives it.
+fn in_full(has_minus: Bool, digits: Str, exponent: Int) -> Text {
+  proved require digits.size > 0 and is_digits(digits)
+  claim reading(result) == some(Reading {
+    has_minus,
+    digits: value_of_digits(digits, 10) * big.power(10, exponent),
+    exponent: min(exponent, 0),
+  })
 
-  digits = value.coefficient.magnitude.decimal()
-  proof decimal_back(value.coefficient.magnitude.value())
-  if value.exponent >= 0 {
-    if value.is_zero() { return numeral(false, "0", "", 0) }
-    whole = digits + "0".repeat(value.exponent)
+  if exponent >= 0 {
+    whole = digits + "0".repeat(exponent)
     proof numerals.trailing_zeros_scale(whole, digits.size)
     prove whole.bytes[..digits.size] == digits.bytes
-    return numeral(value.coefficient.negative, whole, "", 0)
+    return numeral(has_minus, whole, "", 0)
   }
 
-  places = -value.exponent
+  places = -exponent
   padded = digits.pad_start(places + 1, '0')
   proof numerals.leading_zeros_add_nothing(places + 1 - digits.char_count(), digits)
   point = padded.size - places
   prove padded.bytes[..point] + padded.bytes[point..] == padded.bytes
-  numeral(value.coefficient.negative, padded[..point], padded[point..], 0)
+  numeral(has_minus, padded[..point], padded[point..], 0)
+}
+
+// Writes as many decimal places as the number's exponent gives it, so 10 × 10^-1 is 1.0.
+fn plain_label(value: Number) -> Text {
+  claim says_exactly(result, value)
+
+  if value.is_zero() and value.exponent >= 0 { return numeral(false, "0", "", 0) }
+  proof decimal_back(value.coefficient.magnitude.value())
+  in_full(value.coefficient.negative, value.coefficient.magnitude.decimal(), value.exponent)
 }
 
 fn scientific_label(value: Number) -> Text {
@@ -63,6 +87,34 @@ pub fn write(values: [Number]) -> List<Text> {
   plain = values.map(value => plain_label(value))
   scientific = values.map(value => scientific_label(value))
   if longest(plain) - longest(scientific) >= characters_worth_saving { scientific } else { plain }
+}
+
+// A tick that needs more than three digits keeps them all, as in 102.5k. Rounding would make its
+// label wrong, and could repeat its neighbor's.
+fn short_label(value: Number) -> Text {
+  digits = value.coefficient.magnitude.decimal()
+  last = digits.bytes.find_last_where(digit => digit != '0') else return numeral(false, "0", "", 0)
+
+  magnitude = value.magnitude()
+  unit = Unit.all.last_where(unit => unit.power <= magnitude) else Unit.ones
+  in_full(value.coefficient.negative, digits[..last + 1], magnitude - last - unit.power)
+    + unit.letter
+}
+
+// An axis needs a tick of 10,000 or more, so that years are left alone. There's no letter for 1e15,
+// and a tick below 0.001 would be long in full.
+fn suit_short_labels(ticks: [Number]) -> Bool {
+  magnitudes = ticks.filter(tick => not tick.is_zero()).map(tick => tick.magnitude())
+  magnitudes.any(magnitude => magnitude >= 4) and magnitudes.all(magnitude => -3 <= magnitude < 15)
+}
+
+// Returns the labels that an axis with these ticks shows.
+pub fn for_axis(ticks: [Number], style: Style) -> List<Text> {
+  if style is :short and suit_short_labels(ticks) {
+    ticks.map(tick => short_label(tick))
+  } else {
+    write(ticks)
+  }
 }
 
 pub fn has_repeat(labels: [Text]) -> Bool {

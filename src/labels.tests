@@ -23,6 +23,37 @@ test "a label reads back as its value" (coefficients: List<Int>, exponent: i8) {
   for i, label in write(values) { expect reads_back(label, values[i]) }
 }
 
+fn shortened(coefficients: [Int], exponent: Int) -> Text {
+  for_axis(coefficients.map(coefficient => Number(coefficient, exponent)), :short).join(" ")
+}
+
+test shortened {
+  [0, 5, 10, 25, 100], 2             => "0 500 1k 2.5k 10k"
+  [-15, -10, -5, 0, 1250], 5         => "-1.5M -1M -500k 0 125M"
+  [999, 1000, 999_000, 1_000_000], 0 => "999 1k 999k 1M"
+  [999, 1000, 999_000, 1_000_000], 6 => "999M 1B 999B 1T"
+  [0, 999], 12                       => "0 999T"
+  [-1, 0, 10, 2500, 10_000_000], -3  => "-0.001 0 0.01 2.5 10k"
+  [0, 1_000_000_000], -5             => "0 10k"
+  [-10, -5], 3                       => "-10k -5k"
+}
+
+test "a short label isn't rounded to three digits" {
+  expect shortened([1000, 1025, 1050], 2) == "100k 102.5k 105k"
+  expect shortened([2_000_000, 2_000_001, 2_000_002], 0) == "2M 2.000001M 2.000002M"
+  expect shortened([9_999_995, 10_000_000], -1) == "999.9995k 1M"
+  expect shortened([999_999_999_999_999], 0) == "999.999999999999T"
+}
+
+test "small, huge and tiny ticks keep their usual labels" {
+  sign = each(1, -1)
+  (low, high, exponent) =
+    each((2015, 2025, 0), (0, 99_999, -1), (0, 0, 6), (5, 10, 14), (9, 100_000_000, -4))
+
+  ticks = [sign * low, sign * high]
+  expect shortened(ticks, exponent) == written(ticks, exponent)
+}
+
 test "a rounded label or a negative zero doesn't say its value" {
   expect not reads_back("1.23457e+06", Number(1_234_567, 0))
   expect not reads_back("-0.0", Number(0, 0))

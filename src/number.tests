@@ -13,6 +13,7 @@ test "other text isn't a number" {
   expect Number.read(each("", "-", ".", "e5", "1e", "1e1.5", "1.2.3", "--1", "-+1", ".-1")) is none
   expect Number.read(each("nan", "inf", "0x10", "1_000", "1,000", " 1", "é0", "1e9999999999"))
     is none
+  expect Number.read(each("25k", "1.5M", "1B", "2T", "0k")) is none
 }
 
 test "the magnitude is the place of the first digit" {
