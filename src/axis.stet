@@ -1,5 +1,5 @@
 // Chooses an axis from the proposals, by weighing roundness, spacing and wasted room.
-import ./labels
+import ./labels { Style }
 import ./legacy { Font, Width }
 import ./linear
 import ./logarithmic
@@ -34,11 +34,11 @@ pub type Axis {
   }
   claim every i in 0..@ticks.size { says_exactly(@labels[i], @ticks[i]) }
 
-fn Axis.new(take ticks: List<Number>, is_crowded: Bool) -> Axis {
+fn Axis.new(take ticks: List<Number>, style: Style, is_crowded: Bool) -> Axis {
   proved require rises(ticks)
   claim result.ticks == old ticks
 
-  written = labels.write(ticks)
+  written = labels.for_axis(ticks, style)
 
   // The ticks all differ, and a label stands for only one number, so the labels all differ.
   prove every i in 0..ticks.size {
@@ -84,7 +84,7 @@ fn spacing_error(pixels: [F64], length: F64) -> F64 {
   total / F64(pixels.size - 1)
 }
 
-fn rate(proposal: Proposal, scale: Scale, data: Range, width: Width) -> Rating {
+fn rate(proposal: Proposal, scale: Scale, data: Range, width: Width, style: Style) -> Rating {
   ticks = proposal.ticks
   ends = Range.of_ticks(ticks)
   pixels = ticks.map(tick => scale.position(ends, tick) * F64(width))
@@ -93,11 +93,18 @@ fn rate(proposal: Proposal, scale: Scale, data: Range, width: Width) -> Rating {
     + spacing_error(pixels, F64(width)) * cost_of_doubled_gap
     + waste * cost_of_empty_axis
   is_wasteful = not scale.is_above_by(ends, data.high, data.low, least_share_for_data)
-  Rating { is_wasteful, overlaps: count_overlaps(ticks, labels.write(ticks), scale, width), cost }
+  overlaps = count_overlaps(ticks, labels.for_axis(ticks, style), scale, width)
+  Rating { is_wasteful, overlaps, cost }
 }
 
 // A logarithmic axis can't be whole if the data starts between 0 and 1, so rule that out first.
-pub fn choose(scale: Scale, data: Range, width: Width, is_whole: Bool = false) -> Axis {
+pub fn choose(
+  scale: Scale,
+  data: Range,
+  width: Width,
+  is_whole: Bool = false,
+  style: Style = :usual,
+) -> Axis {
   claim fails == (scale is :log and data.low.coefficient.value() <= 0)
   claim if succeeds { includes(result.ticks, data) }
   claim if succeeds and is_whole { are_whole(result.ticks) }
@@ -113,7 +120,7 @@ pub fn choose(scale: Scale, data: Range, width: Width, is_whole: Bool = false) -
     :log => fail NotPositive {}
   }
 
-  ratings = proposals.map(proposal => rate(proposal, scale, data, width))
+  ratings = proposals.map(proposal => rate(proposal, scale, data, width, style))
   best = ratings.find_min_by(rating => rating.rank()) else panic("every range has a proposal")
-  Axis(proposals[best].ticks, ratings[best].overlaps > 0)
+  Axis(proposals[best].ticks, style, ratings[best].overlaps > 0)
 }

@@ -1,6 +1,7 @@
 // Gives each chart its new axis, which the members of a group share.
 import ./axis { Axis }
 import ./charts { BadRow, Chart, Saved }
+import ./labels { Style }
 import ./linear
 import ./number { Number, are_whole }
 import ./scale { Range, includes_what_is_covered }
@@ -18,6 +19,7 @@ pub spec fn suits(ticks: [Number], chart: Chart) -> Bool {
 pub type Grouped {
   pub readonly charts: List<Chart>,
   pub readonly bad_rows: List<BadRow>,
+  style: Style,
   axes: Map<Text, Axis>,
 }
   claim every chart in @charts {
@@ -29,7 +31,7 @@ pub type Grouped {
 spec fn are_alike(a: Chart, b: Chart) -> Bool { a.scale == b.scale and a.is_whole == b.is_whole }
 
 // Returns none if the members differ in scale or in being whole.
-fn shared_axis(members: [Chart]) -> Axis? {
+fn shared_axis(members: [Chart], style: Style) -> Axis? {
   claim (result is not none) == every a in members {
     every b in members { are_alike(a, b) }
   }
@@ -44,7 +46,7 @@ fn shared_axis(members: [Chart]) -> Axis? {
   reaches = members.map(member => member.reach())
   reach = Range.covering(reaches)
   narrowest = members.min_by(member => member.width) else panic("a group has a member")
-  chosen = axis.choose(scale, reach, narrowest.width, is_whole) catch _ {
+  chosen = axis.choose(scale, reach, narrowest.width, is_whole, style) catch _ {
     panic("no member is refused")
   }
 
@@ -66,7 +68,7 @@ pub spec fn is_mixed(chart: Chart, all: [Chart]) -> Bool {
 }
 
 // Returns the axis of each group that can have one.
-fn shared_axes(all: [Chart]) -> Map<Text, Axis> {
+fn shared_axes(all: [Chart], style: Style) -> Map<Text, Axis> {
   claim every chart in all {
     is_mixed(chart, all) == (chart.is_member() and not result.has(chart.group))
   }
@@ -106,19 +108,19 @@ fn shared_axes(all: [Chart]) -> Map<Text, Axis> {
       member.is_member() and member.group == name and any chart in all { identical(member, chart) }
     }
 
-    if shared_axis(members) is some(found) { axes[name] = found }
+    if shared_axis(members, style) is some(found) { axes[name] = found }
   }
 
   axes
 }
 
 // The members of a group that can't share an axis become bad rows.
-pub fn Grouped.of(take saved: Saved) -> Grouped {
+pub fn Grouped.of(take saved: Saved, style: Style = :usual) -> Grouped {
   spec all = (old saved).charts
   claim identical(result.charts, all.filter(chart => not is_mixed(chart, all)))
   claim result.charts.size + result.bad_rows.size == all.size + (old saved).bad_rows.size
 
-  axes = shared_axes(saved.charts)
+  axes = shared_axes(saved.charts, style)
   var charts = List<Chart>(), bad_rows = take saved.bad_rows
   for chart in take saved.charts {
     if chart.is_member() and not axes.has(chart.group) {
@@ -129,7 +131,7 @@ pub fn Grouped.of(take saved: Saved) -> Grouped {
   }
 
   bad_rows.sort_by_int(row => row.line)
-  Grouped { charts, bad_rows, axes }
+  Grouped { charts, bad_rows, style, axes }
 }
 
 // Returns the new axis of one of the charts, or none if it's refused.
@@ -149,7 +151,9 @@ pub fn Grouped.axis_of(self, index: Size) -> Axis? {
   if chart.is_member() { return @axes[chart.group].at_width(chart.scale, chart.width) }
 
   reach = chart.reach()
-  own = axis.choose(chart.scale, reach, chart.width, chart.is_whole) catch axis.NotPositive(_) {
+  own = axis.choose(
+    chart.scale, reach, chart.width, chart.is_whole, @style,
+  ) catch axis.NotPositive(_) {
     return none
   }
 

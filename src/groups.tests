@@ -1,12 +1,12 @@
 import ./charts
 
-fn grouped(rows: [Str]) -> Grouped {
-  Grouped.of(charts.read("name,scale,min,max,width,whole,include,group\n{rows.join("\n")}"))
+fn grouped(rows: [Str], style: Style = :usual) -> Grouped {
+  Grouped.of(charts.read("name,scale,min,max,width,whole,include,group\n{rows.join("\n")}"), style)
 }
 
 // Returns a line for each chart, with its name and its new labels.
-fn axes_of(rows: [Str]) -> List<Text> {
-  all = grouped(rows)
+fn axes_of(rows: [Str], style: Style = :usual) -> List<Text> {
+  all = grouped(rows, style)
   List.filled_by(all.charts.size, i => {
     name = all.charts[i].name
     found = all.axis_of(i) else return "{name}: refused"
@@ -30,6 +30,11 @@ test "a group's data is only flat if all of it is at one value" {
 test "a member is crowded by its own width" {
   expect axes_of(["a,linear,0,20,17,,,G", "b,linear,0,20,16,,,G", "c,linear,0,20,15,,,G"])
     == ["a: 0 20", "b: 0 20 crowded", "c: 0 20 crowded"]
+}
+
+test "a member is crowded by the short labels that it shows" {
+  expect axes_of(["a,linear,2e4,3e4,26,,,G", "b,linear,2e4,3e4,25,,,G"], :short)
+    == ["a: 20k 30k", "b: 20k 30k crowded"]
 }
 
 test "bad rows and refused charts have no effect on a group" {

@@ -22,6 +22,7 @@ data Options {
   file: cli.FileOrDash?,
   changed: Bool,  // leave out the charts that would look the same
   brief: Bool,    // print one line for each chart, with no drawings
+  short: Bool,    // label big numbers on the new axes as 25k and 1.5M
 }
 
 Options is cli.Cli { file as "FILE" }
@@ -65,7 +66,7 @@ fn main() -> u8 {
     return io.report(exit_bad_input, "ticks: {system.unquoted_line(e.message)}")
   }
 
-  grouped = Grouped.of(saved)
+  grouped = Grouped.of(saved, if options.short { :short } else { :usual })
 
   // A log line would quote a group's name, and cut a long one short.
   for row in grouped.bad_rows { io.print_error("ticks: {report.complaint(row)}") }

@@ -28,6 +28,7 @@ expect_text err 'no such file or folder'
 
 expect_exit 0 "$PROGRAM" --help
 expect_text out usage
+expect_text out --short
 
 printf 'name,scale,min,max\nqueue,log,0,10\n' > refused
 expect_exit 1 "$PROGRAM" < refused
