@@ -165,10 +165,15 @@ def short_whole_chart():
     return Row(scale, str(low), str(high), rng.randint(1, rng.choice([60, 900])), "yes")
 
 
-rows = [row for i in range(2000) for row in random_group(rng.choice(["", f"g{i}", f"G{i - 1}"]))]
-rng.shuffle(rows)
-check_file(rows)
-check_whole_is_best([short_whole_chart() for _ in range(4000)])
+def main():
+    rows = [row for i in range(2000) for row in random_group(rng.choice(["", f"g{i}", f"G{i - 1}"]))]
+    rng.shuffle(rows)
+    check_file(rows)
+    check_whole_is_best([short_whole_chart() for _ in range(4000)])
 
-# Each case was seen many times, so no check passed by default.
-assert len(seen) == 8 and min(seen.values()) >= 20, seen
+    # Each case was seen many times, so no check passed by default.
+    assert len(seen) == 8 and min(seen.values()) >= 20, seen
+
+
+if __name__ == "__main__":
+    main()

@@ -223,10 +223,10 @@ def parse(block):
     return Entry(change, reason, bool(warning), lines[:split], lines[split:])
 
 
-def new_axis(entry):
+def new_axis(entry, value_of=Fraction):
     # Sorting hides where the labels are drawn, which check_drawing then looks at.
-    labels = sorted((label.text for label in labels_in(entry.new_drawing)), key=Fraction)
-    return Axis([Fraction(label) for label in labels], labels)
+    labels = sorted((label.text for label in labels_in(entry.new_drawing)), key=value_of)
+    return Axis([value_of(label) for label in labels], labels)
 
 
 def check(chart, entry):

@@ -1,0 +1,139 @@
+#!/usr/bin/env python3
+"""Checks what the built program prints with --short against a plain model, and against its usual report."""
+import math
+import re
+from collections import Counter
+from decimal import Decimal
+from fractions import Fraction
+
+import old_module
+from choice import MAX_INTERVALS, ranks
+from needs import Row, chart_of, is_refused, is_whole, random_group, report, single_charts, whole_axes
+from rules import Axis, check_drawing, check_new_axis, difference, new_axis, old_axis, parse, random_range, rng
+from spacing import PIXELS_BETWEEN_LABELS, allowed_axes, count_overlaps
+
+UNITS = {"": 1, "k": 10**3, "M": 10**6, "B": 10**9, "T": 10**12}
+seen = Counter()
+
+
+def value_of(label):
+    number, letter = re.fullmatch(r"(.*\d)([kMBT]?)", label).groups()
+    return Fraction(number) * UNITS[letter]
+
+
+def gets_short_labels(ticks):
+    sizes = [abs(tick) for tick in ticks]
+    is_ruled_out = any(size >= 10**15 or 0 < size < Fraction(1, 1000) for size in sizes)
+    return max(sizes) >= 10_000 and not is_ruled_out
+
+
+def short_label(tick):
+    letter = max((letter for letter in UNITS if abs(tick) >= UNITS[letter]), key=UNITS.get, default="")
+    count = Decimal(tick.numerator) / tick.denominator / UNITS[letter]
+    return f"{count.normalize():f}{letter}"
+
+
+def shown(usual):
+    """Returns an axis with the labels that --short gives it."""
+    return Axis(usual.ticks, list(map(short_label, usual.ticks))) if gets_short_labels(usual.ticks) else usual
+
+
+def check_is_best(single, new):
+    """`single` is the row that would get this axis if it were alone."""
+    chart = chart_of(single)
+    if single.whole == "yes":
+        assert is_whole(new)
+    else:
+        check_new_axis(chart, new)
+    if chart.low == chart.high:
+        return
+
+    best, _ = ranks(chart, new)
+    for other in map(shown, (whole_axes if single.whole == "yes" else allowed_axes)(chart)):
+        assert other.ticks != new.ticks or other.labels == new.labels
+        if len(other.ticks) - 1 <= MAX_INTERVALS:
+            assert best <= ranks(chart, other)[1], f"{other.labels} would be better"
+
+
+def check_chart(row, entry, usual, single):
+    """`usual` is the entry that the row gets without --short."""
+    chart, new, usual_new = chart_of(row), new_axis(entry, value_of), new_axis(usual)
+    assert new == shown(usual_new if new.ticks == usual_new.ticks else new)
+    assert any(label[-1] in UNITS for label in new.labels) == gets_short_labels(new.ticks)
+    assert len(set(new.labels)) == len(new.labels)
+    assert new.ticks[0] <= Fraction(single.min) and Fraction(single.max) <= new.ticks[-1]
+    check_is_best(single, new)
+    check_drawing(entry.new_drawing, chart, new)
+
+    certain, possible = count_overlaps(chart, new)
+    assert possible > 0 if entry.is_crowded else certain == 0
+
+    assert entry.old_drawing == usual.old_drawing
+    if usual.change == "fixed":
+        assert (entry.change, entry.reason) == ("fixed", usual.reason)
+    else:
+        assert entry.change == difference(old_axis(chart), new)
+
+    seen[f"{'short' if gets_short_labels(new.ticks) else 'usual'} on a {row.scale} scale"] += 1
+    seen["other ticks"] += new.ticks != usual_new.ticks
+    seen["no longer crowded"] += usual.is_crowded and not entry.is_crowded
+    seen["more than three digits"] += any(re.search(r"(\d\.?){4}[kMBT]", label) for label in new.labels)
+    seen["too large"] += new.ticks[-1] == 10**15
+    seen["too small"] += 0 < new.ticks[0] < Fraction(1, 1000) and 10_000 <= new.ticks[-1] < 10**15
+    return new
+
+
+def check_file(rows):
+    (blocks, bad_lines), (usual_blocks, usual_bad_lines) = report(rows, "--short"), report(rows)
+    assert bad_lines == usual_bad_lines
+    kept = sorted(set(range(len(rows))) - {line - 2 for line in bad_lines})
+    assert len(blocks) == len(usual_blocks) == len(kept)
+
+    singles, axes = single_charts(rows), {}
+    for i, block, usual in zip(kept, blocks, usual_blocks):
+        try:
+            assert block.split("\n")[1] == usual.split("\n")[1]  # This is the data line.
+            if is_refused(rows[i]):
+                assert block == usual
+            else:
+                new = check_chart(rows[i], parse(block), parse(usual), singles[i])
+                assert axes.setdefault(rows[i].group or i, new) == new
+        except AssertionError:
+            print(block)
+            raise
+
+    changed = [block for block in blocks if not block.startswith("c: same")]
+    assert report(rows, "--short", "--changed")[0] == changed
+
+
+def chart_near_a_limit():
+    """Returns a chart with an end at or near a value where a letter starts, or short labels start or stop."""
+    def near(power):
+        return Decimal(rng.choice([1000, 1000, 999, 1001, rng.randint(300, 3000)])).scaleb(power - 3)
+
+    scale, end = rng.choice(["linear", "log"]), near(rng.choice([3, 4, 4, 6, 9, 12, 15]))
+    other = rng.choice([near(-3), near(rng.randint(-5, 15)), end, end - end.scaleb(-rng.randint(0, 8))])
+    sign = rng.choice([1, -1]) if scale == "linear" else 1
+    width = rng.randint(1, rng.choice([150, 900]))
+    return Row(scale, *map(str, sorted([sign * end, sign * other])), width, rng.choice(["", "", "yes"]))
+
+
+def chart_that_just_fits():
+    """Returns a chart that has an axis whose closest labels are 8 pixels apart, or a little closer."""
+    step = Fraction(rng.choice([10, 20, 25, 50]) * 10 ** rng.randint(2, 12))
+    first, intervals = rng.randint(-20, 20), rng.randint(1, 10)
+    ticks = [step * (first + i) for i in range(intervals + 1)]
+    widths = [old_module.label_width(short_label(tick)) for tick in ticks]
+    gap = max(a + b for a, b in zip(widths, widths[1:])) / 2 + PIXELS_BETWEEN_LABELS
+    return Row("linear", str(ticks[0]), str(ticks[-1]), math.ceil(gap * intervals) - rng.randint(0, 1))
+
+
+rows = [row for i in range(600) for row in random_group(rng.choice(["", f"g{i}"]))]
+rows += [Row(rng.choice(["linear", "log"]), *random_range(), rng.randint(1, 900)) for _ in range(500)]
+rows += [chart_near_a_limit() for _ in range(3000)]
+rows += [chart_that_just_fits() for _ in range(1000)]
+rng.shuffle(rows)
+check_file(rows)
+
+# Each case was seen many times, so no check passed by default.
+assert len(seen) == 9 and min(seen.values()) >= 20, seen
