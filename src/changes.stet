@@ -79,6 +79,7 @@ proof fn same_labels_are_in_place(was: OldAxis, now: Axis, chart: Chart) {
     not is_half_a_pixel_apart(now.ticks[i], was.ticks[i], was.ends, chart.width)
   } by {
     // One label stands for both values, so neither is above the other.
+    numerals.a_numeral_has_no_letter(was.labels[i])
     numerals.has_one_meaning(now.labels[i], printed[i], now.ticks[i])
     numerals.has_one_meaning(now.labels[i], now.ticks[i], printed[i])
     old_axis.equal_values_are_as_far(printed[i], now.ticks[i], was.ticks[i], was.ends, chart.width)

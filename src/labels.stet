@@ -1,7 +1,7 @@
 // Writes the labels of ticks. Nothing here rounds, so different numbers get different labels.
 import big
 import ./number { Number }
-import ./numerals { Reading, is_digits, reading, says_exactly }
+import ./numerals { Reading, is_digits, power_of_letter, reading, says_exactly }
 
 // Scientific notation is harder to read, so it has to shorten the longest label by this much.
 const characters_worth_saving = 5
@@ -27,10 +27,13 @@ fn numeral(has_minus: Bool, whole: Str, fraction: Str, power: Int) -> Text {
     exponent: power - fraction.size,
   })
 
+  claim power_of_letter(result) == 0
+
   var text = if has_minus { "-{whole}" } else { "{whole}" }
   if not fraction.is_empty() { text.add(".{fraction}") }
   if power != 0 { text.add("e{power}") }
   proof numerals.parts_read_back(text, has_minus, whole, fraction, power)
+  proof numerals.a_numeral_has_no_letter(text)
   text
 }
 
@@ -42,6 +45,8 @@ fn in_full(has_minus: Bool, digits: Str, exponent: Int) -> Text {
     digits: value_of_digits(digits, 10) * big.power(10, exponent),
     exponent: min(exponent, 0),
   })
+
+  claim power_of_letter(result) == 0
 
   if exponent >= 0 {
     whole = digits + "0".repeat(exponent)
@@ -60,7 +65,7 @@ fn in_full(has_minus: Bool, digits: Str, exponent: Int) -> Text {
 
 // Writes as many decimal places as the number's exponent gives it, so 10 × 10^-1 is 1.0.
 fn plain_label(value: Number) -> Text {
-  claim says_exactly(result, value)
+  claim says_exactly(result, value) and power_of_letter(result) == 0
 
   if value.is_zero() and value.exponent >= 0 { return numeral(false, "0", "", 0) }
   proof decimal_back(value.coefficient.magnitude.value())
@@ -68,7 +73,7 @@ fn plain_label(value: Number) -> Text {
 }
 
 fn scientific_label(value: Number) -> Text {
-  claim says_exactly(result, value)
+  claim says_exactly(result, value) and power_of_letter(result) == 0
 
   digits = value.coefficient.magnitude.decimal()
   last = digits.bytes.find_last_where(digit => digit != '0') else return numeral(false, "0", "", 0)
@@ -83,6 +88,7 @@ fn longest(labels: [Text]) -> Int { labels.map(label => label.size).max() else 0
 pub fn write(values: [Number]) -> List<Text> {
   claim result.size == values.size
   claim every i in 0..values.size { says_exactly(result[i], values[i]) }
+  claim every label in result { power_of_letter(label) == 0 }
 
   plain = values.map(value => plain_label(value))
   scientific = values.map(value => scientific_label(value))
@@ -92,13 +98,29 @@ pub fn write(values: [Number]) -> List<Text> {
 // A tick that needs more than three digits keeps them all, as in 102.5k. Rounding would make its
 // label wrong, and could repeat its neighbor's.
 fn short_label(value: Number) -> Text {
+  claim says_exactly(result, value)
+
   digits = value.coefficient.magnitude.decimal()
   last = digits.bytes.find_last_where(digit => digit != '0') else return numeral(false, "0", "", 0)
 
   magnitude = value.magnitude()
   unit = Unit.all.last_where(unit => unit.power <= magnitude) else Unit.ones
-  in_full(value.coefficient.negative, digits[..last + 1], magnitude - last - unit.power)
-    + unit.letter
+  exponent = magnitude - last - unit.power
+  count = in_full(value.coefficient.negative, digits[..last + 1], exponent)
+  label = count + unit.letter
+  proof decimal_back(value.coefficient.magnitude.value())
+  proof numerals.trailing_zeros_scale(digits, last + 1)
+  prove power_of_letter(label) == unit.power
+  prove label.bytes[..count.size] == count.bytes
+  spec kept = value_of_digits(digits.bytes[..last + 1], 10)
+  prove numerals.label_reading(label) == some(Reading {
+    has_minus: value.coefficient.negative,
+    digits: kept * big.power(10, exponent),
+    exponent: min(exponent, 0) + unit.power,
+  })
+
+  proof numerals.zeros_move(value, kept, digits.size - 1 - last, max(exponent, 0))
+  label
 }
 
 // An axis needs a tick of 10,000 or more, so that years are left alone. There's no letter for 1e15,
@@ -110,6 +132,12 @@ fn suit_short_labels(ticks: [Number]) -> Bool {
 
 // Returns the labels that an axis with these ticks shows.
 pub fn for_axis(ticks: [Number], style: Style) -> List<Text> {
+  claim result.size == ticks.size
+  claim every i in 0..ticks.size { says_exactly(result[i], ticks[i]) }
+  claim if style is :usual {
+    every label in result { power_of_letter(label) == 0 }
+  }
+
   if style is :short and suit_short_labels(ticks) {
     ticks.map(tick => short_label(tick))
   } else {

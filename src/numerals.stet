@@ -23,27 +23,65 @@ pub spec fn reading(text: [u8]) -> Reading? {
   Reading { has_minus, digits: value_of_digits(digits, 10), exponent: shift - fraction.size }
 }
 
+spec fn Reading.equals(self, value: Number) -> Bool {
+  coefficient = if @has_minus { -@digits } else { @digits }
+  coefficient * big.power(10, @exponent - value.exponent) == value.lined_up(@exponent)
+}
+
 // Whether a numeral stands for exactly this number.
 pub spec fn denotes(text: [u8], value: Number) -> Bool {
   read = reading(text) else return false
-  coefficient = if read.has_minus { -read.digits } else { read.digits }
-  coefficient * big.power(10, read.exponent - value.exponent) == value.lined_up(read.exponent)
+  read.equals(value)
 }
 
 pub spec fn is_negative_zero(text: [u8]) -> Bool {
   reading(text) is some(read) and read.has_minus and read.digits == 0
 }
 
-pub spec fn says_exactly(label: [u8], value: Number) -> Bool {
-  denotes(label, value) and not is_negative_zero(label)
+// The power of ten that a label's letter stands for, or 0 if it has none.
+pub spec fn power_of_letter(label: [u8]) -> Int {
+  last = label.last() else return 0
+  match last {
+    'k' => 3
+    'M' => 6
+    'B' => 9
+    'T' => 12
+    else => 0
+  }
 }
 
-// One numeral can't stand for two different numbers.
-pub proof fn has_one_meaning(text: [u8], a: Number, b: Number) {
-  require denotes(text, a), denotes(text, b)
+// A label is a numeral that may have a letter after it, as in 25k. The input can't have one.
+pub spec fn label_reading(label: [u8]) -> Reading? {
+  power = power_of_letter(label)
+  if power == 0 { return reading(label) }
+  read = try reading(label[..label.size - 1])
+  Reading { ..read, exponent: read.exponent + power }
+}
+
+// Whether a label stands for exactly this number.
+pub spec fn stands_for(label: [u8], value: Number) -> Bool {
+  read = label_reading(label) else return false
+  read.equals(value)
+}
+
+// The same, but a negative zero won't do.
+pub spec fn says_exactly(label: [u8], value: Number) -> Bool {
+  read = label_reading(label) else return false
+  read.equals(value) and not (read.has_minus and read.digits == 0)
+}
+
+// So a numeral means the same when it's a label.
+pub proof fn a_numeral_has_no_letter(text: [u8]) {
+  require reading(text) is not none
+  claim power_of_letter(text) == 0
+}
+
+// One label can't stand for two different numbers.
+pub proof fn has_one_meaning(label: [u8], a: Number, b: Number) {
+  require stands_for(label, a), stands_for(label, b)
   claim at_most(a, b)
 
-  if reading(text) is some(read) {
+  if label_reading(label) is some(read) {
     coefficient = if read.has_minus { -read.digits } else { read.digits }
     low = min(read.exponent, min(a.exponent, b.exponent))
     number.order_is_kept(a.coefficient.value(), a.exponent, coefficient, read.exponent, low)
@@ -60,6 +98,22 @@ pub proof fn trailing_zeros_scale(digits: [u8], kept: Int) {
     == value_of_digits(digits[..kept], 10) * big.power(10, digits.size - kept)
 
   if kept < digits.size { trailing_zeros_scale(digits[..digits.size - 1], kept) }
+}
+
+// A number's digits may lose some zeros from their end, and gain others, if its exponent follows.
+pub proof fn zeros_move(value: Number, kept: Int, lost: Int, gained: Int) {
+  require lost >= 0, gained >= 0, value.coefficient.magnitude.value() == kept * big.power(10, lost)
+  claim Reading {
+    has_minus: value.coefficient.negative,
+    digits: kept * big.power(10, gained),
+    exponent: value.exponent + lost - gained,
+  }.equals(value)
+
+  if lost >= gained {
+    big.exponents_add(10, gained, lost - gained)
+  } else {
+    big.exponents_add(10, lost, gained - lost)
+  }
 }
 
 pub proof fn leading_zeros_add_nothing(count: Int, digits: [u8]) {
