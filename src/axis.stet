@@ -1,5 +1,5 @@
 // Chooses an axis from the proposals, by weighing roundness, spacing and wasted room.
-import ./labels { Style }
+import ./labels { Style, have_the_letters_of }
 import ./legacy { Font, Width }
 import ./linear
 import ./logarithmic
@@ -37,6 +37,7 @@ pub type Axis {
 fn Axis.new(take ticks: List<Number>, style: Style, is_crowded: Bool) -> Axis {
   proved require rises(ticks)
   claim result.ticks == old ticks
+  claim have_the_letters_of(result.labels, result.ticks, style)
 
   written = labels.for_axis(ticks, style)
 
@@ -107,6 +108,7 @@ pub fn choose(
 ) -> Axis {
   claim fails == (scale is :log and data.low.coefficient.value() <= 0)
   claim if succeeds { includes(result.ticks, data) }
+  claim if succeeds { have_the_letters_of(result.labels, result.ticks, style) }
   claim if succeeds and is_whole { are_whole(result.ticks) }
   claim if succeeds and scale is :linear { linear.is_evenly_spaced(result.ticks) }
   claim if succeeds and scale is :linear { linear.has_round_step(result.ticks) }

@@ -1,7 +1,7 @@
 // Gives each chart its new axis, which the members of a group share.
 import ./axis { Axis }
 import ./charts { BadRow, Chart, Saved }
-import ./labels { Style }
+import ./labels { Style, have_the_letters_of }
 import ./linear
 import ./number { Number, are_whole }
 import ./scale { Range, includes_what_is_covered }
@@ -19,7 +19,7 @@ pub spec fn suits(ticks: [Number], chart: Chart) -> Bool {
 pub type Grouped {
   pub readonly charts: List<Chart>,
   pub readonly bad_rows: List<BadRow>,
-  style: Style,
+  pub readonly style: Style,
   axes: Map<Text, Axis>,
 }
   claim every chart in @charts {
@@ -27,6 +27,7 @@ pub type Grouped {
       @axes.get(chart.group) is some(found) and suits(found.ticks, chart)
     }
   }
+  claim every _, found in @axes { have_the_letters_of(found.labels, found.ticks, @style) }
 
 spec fn are_alike(a: Chart, b: Chart) -> Bool { a.scale == b.scale and a.is_whole == b.is_whole }
 
@@ -39,6 +40,8 @@ fn shared_axis(members: [Chart], style: Style) -> Axis? {
   claim if result is some(found) {
     every member in members { suits(found.ticks, member) }
   }
+
+  claim if result is some(found) { have_the_letters_of(found.labels, found.ticks, style) }
 
   (scale, is_whole) = (members[0].scale, members[0].is_whole)
   if members.any(member => member.scale != scale or member.is_whole != is_whole) { return none }
@@ -76,6 +79,8 @@ fn shared_axes(all: [Chart], style: Style) -> Map<Text, Axis> {
   claim every chart in all {
     if chart.is_member() and result.get(chart.group) is some(found) { suits(found.ticks, chart) }
   }
+
+  claim every _, found in result { have_the_letters_of(found.labels, found.ticks, style) }
 
   all_members = all.filter(chart => chart.is_member())
   prove every member in all_members {
@@ -119,6 +124,7 @@ pub fn Grouped.of(take saved: Saved, style: Style = :usual) -> Grouped {
   spec all = (old saved).charts
   claim identical(result.charts, all.filter(chart => not is_mixed(chart, all)))
   claim result.charts.size + result.bad_rows.size == all.size + (old saved).bad_rows.size
+  claim result.style == style
 
   axes = shared_axes(saved.charts, style)
   var charts = List<Chart>(), bad_rows = take saved.bad_rows
@@ -139,6 +145,7 @@ pub fn Grouped.axis_of(self, index: Size) -> Axis? {
   require index < @charts.size
   claim (result is none) == @charts[index].is_refused()
   claim if result is some(found) { suits(found.ticks, @charts[index]) }
+  claim if result is some(found) { have_the_letters_of(found.labels, found.ticks, @style) }
 
   // A member's ticks and labels depend on nothing but its group's name.
   claim if result is some(found) and @charts[index].group != "" {

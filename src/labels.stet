@@ -18,6 +18,31 @@ table Unit  | letter: Str | power: Int {
   trillions | "T"         | 12
 }
 
+// Whether --short applies to an axis with these ticks.
+spec fn is_in_short_range(ticks: [Number]) -> Bool {
+  (any tick in ticks { tick.reaches(4) }) and every tick in ticks {
+    not tick.reaches(15) and (tick.is_zero() or tick.reaches(-3))
+  }
+}
+
+// Whether a label has the largest letter that its tick reaches, or none if that's below 1,000. This
+// doesn't use the table of units, so that a mistake there can't pass.
+spec fn has_largest_letter(label: [u8], tick: Number) -> Bool {
+  power = power_of_letter(label)
+  (power == 0 or tick.reaches(power)) and (power == 12 or not tick.reaches(power + 3))
+}
+
+// Whether these labels have the letters that the style asks for, and no others.
+pub spec fn have_the_letters_of(labels: [Text], ticks: [Number], style: Style) -> Bool {
+  opaque
+  labels.size == ticks.size
+    and if style is :short and is_in_short_range(ticks) {
+      every i in 0..ticks.size { has_largest_letter(labels[i], ticks[i]) }
+    } else {
+      every label in labels { power_of_letter(label) == 0 }
+    }
+}
+
 // Leaves out the point if there's no fraction, and the power of ten if it's 0.
 fn numeral(has_minus: Bool, whole: Str, fraction: Str, power: Int) -> Text {
   proved require whole.size > 0 and is_digits(whole) and is_digits(fraction)
@@ -99,6 +124,7 @@ pub fn write(values: [Number]) -> List<Text> {
 // label wrong, and could repeat its neighbor's.
 fn short_label(value: Number) -> Text {
   claim says_exactly(result, value)
+  claim has_largest_letter(result, value)
 
   digits = value.coefficient.magnitude.decimal()
   last = digits.bytes.find_last_where(digit => digit != '0') else return numeral(false, "0", "", 0)
@@ -119,6 +145,8 @@ fn short_label(value: Number) -> Text {
     exponent: min(exponent, 0) + unit.power,
   })
 
+  proof value.reaches_its_magnitude(unit.power)
+  proof value.reaches_its_magnitude(unit.power + 3)
   proof numerals.zeros_move(value, kept, digits.size - 1 - last, max(exponent, 0))
   label
 }
@@ -126,6 +154,20 @@ fn short_label(value: Number) -> Text {
 // An axis needs a tick of 10,000 or more, so that years are left alone. There's no letter for 1e15,
 // and a tick below 0.001 would be long in full.
 fn suit_short_labels(ticks: [Number]) -> Bool {
+  claim result == is_in_short_range(ticks)
+
+  prove every tick in ticks {
+    if tick.magnitude() returns magnitude {
+      tick.reaches(4) == (not tick.is_zero() and magnitude >= 4)
+        and tick.reaches(15) == (not tick.is_zero() and magnitude >= 15)
+        and tick.reaches(-3) == (not tick.is_zero() and magnitude >= -3)
+    }
+  } by {
+    tick.reaches_its_magnitude(4)
+    tick.reaches_its_magnitude(15)
+    tick.reaches_its_magnitude(-3)
+  }
+
   magnitudes = ticks.filter(tick => not tick.is_zero()).map(tick => tick.magnitude())
   magnitudes.any(magnitude => magnitude >= 4) and magnitudes.all(magnitude => -3 <= magnitude < 15)
 }
@@ -134,9 +176,7 @@ fn suit_short_labels(ticks: [Number]) -> Bool {
 pub fn for_axis(ticks: [Number], style: Style) -> List<Text> {
   claim result.size == ticks.size
   claim every i in 0..ticks.size { says_exactly(result[i], ticks[i]) }
-  claim if style is :usual {
-    every label in result { power_of_letter(label) == 0 }
-  }
+  claim have_the_letters_of(result, ticks, style)
 
   if style is :short and suit_short_labels(ticks) {
     ticks.map(tick => short_label(tick))

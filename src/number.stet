@@ -26,6 +26,12 @@ pub spec fn Number.is_at_least_one(self) -> Bool { @lined_up(0) >= big.power(10,
 
 pub spec fn Number.is_above_one(self) -> Bool { @lined_up(0) > big.power(10, -@exponent) }
 
+// Whether this is at least 10^power, ignoring its sign.
+pub spec fn Number.reaches(self, power: Int) -> Bool {
+  @coefficient.magnitude.value() * big.power(10, @exponent - power)
+    >= big.power(10, power - @exponent)
+}
+
 // Whether each of these is a whole number, with no decimal places.
 pub spec fn are_whole(values: [Number]) -> Bool {
   every value in values { value.exponent >= 0 }
@@ -140,6 +146,14 @@ pub fn Number.magnitude(self) -> Int {
   digits = @coefficient.magnitude.decimal()
   proof numerals.is_below_power(digits, -@exponent)
   @exponent + digits.size - 1
+}
+
+pub proof fn Number.reaches_its_magnitude(self, power: Int) {
+  claim if @magnitude() returns magnitude {
+    @reaches(power) == (not @is_zero() and magnitude >= power)
+  }
+
+  numerals.has_more_digits(@coefficient.magnitude.value(), power - @exponent)
 }
 
 pub fn Number.line_up(self, exponent: Int) -> Integer {

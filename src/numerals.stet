@@ -136,6 +136,15 @@ pub proof fn is_below_power(digits: [u8], count: Int) {
   if digits.size > 0 { is_below_power(digits[..digits.size - 1], count - 1) }
 }
 
+// A positive number has more than this many digits exactly when it reaches ten to that power.
+pub proof fn has_more_digits(n: Int, count: Int) {
+  require n >= 0
+  decreases n
+  claim (n >= big.power(10, count)) == (n > 0 and decimal(n).size > count)
+
+  if n >= 10 { has_more_digits(n / 10, count - 1) }
+}
+
 spec fn mantissa_of(has_minus: Bool, whole: [u8], fraction: [u8]) -> [u8] {
   sign: [u8] = if has_minus { ['-'] } else { [] }
   if fraction.size == 0 { sign + whole } else { sign + whole + ['.'] + fraction }
