@@ -58,7 +58,6 @@ fn numeral(has_minus: Bool, whole: Str, fraction: Str, power: Int) -> Text {
   if not fraction.is_empty() { text.add(".{fraction}") }
   if power != 0 { text.add("e{power}") }
   proof numerals.parts_read_back(text, has_minus, whole, fraction, power)
-  proof numerals.a_numeral_has_no_letter(text)
   text
 }
 
@@ -76,7 +75,6 @@ fn in_full(has_minus: Bool, digits: Str, exponent: Int) -> Text {
   if exponent >= 0 {
     whole = digits + "0".repeat(exponent)
     proof numerals.trailing_zeros_scale(whole, digits.size)
-    prove whole.bytes[..digits.size] == digits.bytes
     return numeral(has_minus, whole, "", 0)
   }
 
@@ -84,7 +82,6 @@ fn in_full(has_minus: Bool, digits: Str, exponent: Int) -> Text {
   padded = digits.pad_start(places + 1, '0')
   proof numerals.leading_zeros_add_nothing(places + 1 - digits.char_count(), digits)
   point = padded.size - places
-  prove padded.bytes[..point] + padded.bytes[point..] == padded.bytes
   numeral(has_minus, padded[..point], padded[point..], 0)
 }
 
@@ -134,8 +131,8 @@ fn short_label(value: Number) -> Text {
   exponent = magnitude - last - unit.power
   count = in_full(value.coefficient.negative, digits[..last + 1], exponent)
   label = count + unit.letter
-  proof decimal_back(value.coefficient.magnitude.value())
-  proof numerals.trailing_zeros_scale(digits, last + 1)
+
+  // The letter reads back as the unit, and what's before it as the count.
   prove power_of_letter(label) == unit.power
   prove label.bytes[..count.size] == count.bytes
   spec kept = value_of_digits(digits.bytes[..last + 1], 10)
@@ -145,9 +142,14 @@ fn short_label(value: Number) -> Text {
     exponent: min(exponent, 0) + unit.power,
   })
 
+  // Only zeros were dropped or added, so that's the same number.
+  proof decimal_back(value.coefficient.magnitude.value())
+  proof numerals.trailing_zeros_scale(digits, last + 1)
+  proof numerals.zeros_move(value, kept, digits.size - 1 - last, max(exponent, 0))
+
+  // The value reaches this unit, and not the next.
   proof value.reaches_its_magnitude(unit.power)
   proof value.reaches_its_magnitude(unit.power + 3)
-  proof numerals.zeros_move(value, kept, digits.size - 1 - last, max(exponent, 0))
   label
 }
 
@@ -156,6 +158,7 @@ fn short_label(value: Number) -> Text {
 fn suit_short_labels(ticks: [Number]) -> Bool {
   claim result == is_in_short_range(ticks)
 
+  // A tick's magnitude says which side of each limit it's on.
   prove every tick in ticks {
     if tick.magnitude() returns magnitude {
       tick.reaches(4) == (not tick.is_zero() and magnitude >= 4)

@@ -148,6 +148,7 @@ pub fn Number.magnitude(self) -> Int {
   @exponent + digits.size - 1
 }
 
+// A number that isn't zero reaches the power of ten of its first digit, and no higher one.
 pub proof fn Number.reaches_its_magnitude(self, power: Int) {
   claim if @magnitude() returns magnitude {
     @reaches(power) == (not @is_zero() and magnitude >= power)

@@ -70,7 +70,7 @@ pub spec fn says_exactly(label: [u8], value: Number) -> Bool {
   read.equals(value) and not (read.has_minus and read.digits == 0)
 }
 
-// So a numeral means the same when it's a label.
+// A numeral never ends in a letter, so it means the same when it's read as a label.
 pub proof fn a_numeral_has_no_letter(text: [u8]) {
   require reading(text) is not none
   claim power_of_letter(text) == 0
