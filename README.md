@@ -36,6 +36,8 @@ They only affect the new axis. Both bars still show the chart's own data, and it
 
     data    35 to 97, linear, 400 px, whole, including 0 1.2e2, group Stores
 
+`--short` labels big numbers on the new axes as 25k, 1.5M, 2B and 3T. An axis needs a tick of 10,000 or more for that, so years are left alone, and NOTES.md has the exact rules. A label is never rounded, so one that needs more than three digits keeps them, as in 102.5k. Axes are weighed by the labels that they'd show, so a narrow chart may get other ticks. The old axis and the `data` line stay as they are, and the input can't use these letters.
+
 Each chart gets the first of these that applies:
 
 | Change | Meaning |
@@ -44,18 +46,19 @@ Each chart gets the first of these that applies:
 | fixed | The old axis had repeated labels, a negative zero, a label that doesn't match its tick or data that runs off the scale, or it had no usable scale. |
 | rescaled | The ends of the axis move, so the bars change length. |
 | respaced | The ends stay, and the ticks between them move. |
-| relabeled | The same ticks are written differently, as in 1000000 for 1e+06. |
+| relabeled | The same ticks are written differently, as in 1000000 for 1e+06, or 25k for 25000. |
 | same | Nothing changes. |
 
 It exits with 0, with 1 if an axis was refused, with 2 if a row or the input couldn't be read, or with 3 if the report couldn't be written. A closed pipe, as with `| head`, ends it quietly with 141. It compares about 8,000 charts a second.
 
 ## What's proved
-These hold for every axis that's chosen, whatever widths the C module reports:
+These hold for every axis that's chosen, with or without `--short`, whatever widths the C module reports:
 - The first tick is at or below the smallest value, and the last is at or above the largest. Those values are exactly the decimals in the chart's `min`, `max` and `include` cells, whether or not it's in a group.
 - Every tick of a whole chart is a whole number.
 - The members of a group have identical ticks and labels. A chart that was read is set aside exactly when it's a member of a group whose members differ in scale or in being whole. Each of those adds one bad row, and the rest keep their order.
 - Each tick is greater than the one before it, on both scales.
 - No two ticks have the same label. Each label stands for exactly its tick's value, and is never a negative zero. src/numerals.stet defines what a label stands for, apart from the code that writes it.
+- When short labels are asked for, and an axis has a tick of 10,000 or more, none of 1e15 or more and none above 0 and below 0.001, each tick has the largest of k, M, B and T that it reaches, or no letter if it's below 1,000. Signs are ignored. No other axis has any of those letters.
 - The ticks of a linear axis rise by exactly the same decimal step. That step is 1, 2, 2.5 or 5 times a power of ten, and every tick is a multiple of it, so an axis that crosses zero has a tick there.
 - An axis is refused if it's logarithmic and the data includes zero or a negative value, and in no other case. Every tick of a logarithmic axis is positive.
 
@@ -71,6 +74,8 @@ The proofs end at the axes and the comparison, before anything is printed. They'
 - Splitting the CSV into cells, finding its columns, reading the scale, the width, `whole` and the group's name, which rows are accepted, and the order and wording of the bad ones.
 - That included values and groups give the very axis that one stretched chart would get, and so that it doesn't depend on the order of the rows or on `--changed`.
 - That a whole chart gets the best whole axis, that one that's already whole stays, and that a chart that asks for nothing isn't affected by the others.
+- That a short label has no exponent and no zeros at the end of a fraction, and that axes are weighed by the labels that they'd show.
+- Reading `--short` from the command line, that reports without it are as they were, and that it leaves the old axis, its faults, the `data` line and the bad rows alone.
 - Giving the C module each chart's values as floats, and turning its floats into decimals.
 - Printing the report, including that each label is drawn under its own tick.
 - That labels keep 8 pixels apart or the report says that they're crowded, and that no other allowed axis would fit better. On a linear axis the gaps are measured exactly. On a logarithmic one they use floats, which are exact for whole decades. A tick's value never comes from a float.
@@ -78,10 +83,11 @@ The proofs end at the axes and the comparison, before anything is printed. They'
 - Telling when the old module has no usable axis.
 - All of the C code, which runs in a sandbox.
 
-Four scripts check what the built program prints, using Python's exact fractions, and floats for logarithms. They call the C module themselves, so they need `cc`.
+Five scripts check what the built program prints, using Python's exact fractions, and floats for logarithms. They call the C module themselves, so they need `cc`.
 - test/rules.py checks the ticks, both drawings, the old axis's faults and the change, for over 30,000 charts.
 - test/spacing.py measures the labels of 20,000 charts, and tries the other allowed axes for each crowded one.
 - test/choice.py rates every allowed axis for about 5,000 charts, most of them made to be at the limit for spacing or for wasted room.
 - test/needs.py checks `whole`, `include` and `group` against a plain model, for about 10,000 charts.
+- test/short.py checks `--short` against a plain model and the usual report, for about 6,000 charts, most of them near one of its limits.
 
 test/large.py checks that 100,000 charts take about as long with groups as without.
