@@ -52,23 +52,24 @@ Each chart gets the first of these that applies:
 It exits with 0, with 1 if an axis was refused, with 2 if a row or the input couldn't be read, or with 3 if the report couldn't be written. A closed pipe, as with `| head`, ends it quietly with 141. It compares about 8,000 charts a second.
 
 ## What's proved
-These hold for every axis that's chosen, with or without `--short`, whatever widths the C module reports:
-- The first tick is at or below the smallest value, and the last is at or above the largest. Those values are exactly the decimals in the chart's `min`, `max` and `include` cells, whether or not it's in a group.
-- Every tick of a whole chart is a whole number.
-- The members of a group have identical ticks and labels. A chart that was read is set aside exactly when it's a member of a group whose members differ in scale or in being whole. Each of those adds one bad row, and the rest keep their order.
-- Each tick is greater than the one before it, on both scales.
-- No two ticks have the same label. Each label stands for exactly its tick's value, and is never a negative zero. src/numerals.stet defines what a label stands for, apart from the code that writes it.
-- When short labels are asked for, and an axis has a tick of 10,000 or more, none of 1e15 or more and none above 0 and below 0.001, each tick has the largest of k, M, B and T that it reaches, or no letter if it's below 1,000. Signs are ignored. No other axis has any of those letters.
+These hold for every new axis that's chosen, with or without `--short`, whatever label widths the C module reports:
+- The axis reaches the chart's `min`, `max` and `include` values, exactly as they're written, whether or not it's in a group.
+- Each tick is greater than the one before it, and every tick of a logarithmic axis is positive.
 - The ticks of a linear axis rise by exactly the same decimal step. That step is 1, 2, 2.5 or 5 times a power of ten, and every tick is a multiple of it, so an axis that crosses zero has a tick there.
-- An axis is refused if it's logarithmic and the data includes zero or a negative value, and in no other case. Every tick of a logarithmic axis is positive.
+- No two ticks have the same label. Each label stands for exactly its tick's value, and is never a negative zero. src/numerals.stet defines what a label stands for.
+- An axis is refused if it's logarithmic and the data includes zero or a negative value, and in no other case.
+- Every tick of a whole chart is a whole number. A whole logarithmic chart that reaches between 0 and 1 can't have such an axis. That it becomes a bad row is only tested, and a check at run time would stop the program if one got through.
+- The members of a group get identical ticks and labels. If they differ in scale or in being whole, each becomes a bad row. Grouping drops no other chart, and keeps their order.
+- With `--short`, an axis gets letters exactly when it has a tick of 10,000 or more, none of 1e15 or more, and none between 0 and 0.001, ignoring signs. Each of its ticks from 1,000 up then takes the largest of k, M, B and T that it reaches. No other label has one of those letters.
 
-These hold for every comparison, whatever ticks the C module reports:
-- A chart is reported as the same exactly when its old and new labels are identical and no fault was found in the old axis. It's reported as fixed exactly when a fault was found and it isn't refused.
-- Any other chart that isn't refused is rescaled exactly when its first or last label has another value, relabeled exactly when every label keeps its value, and otherwise respaced.
-- If the old axis has a usable scale, repeated labels and a negative zero are found exactly when it has them. If it has none, that's the only fault that's named.
-- On a linear axis, a misplaced label or data that runs off the scale is found exactly when it's out by half a pixel or more. That's for the chart's own min and max, each rounded to a float as today's chart has it. Only the rounding itself, from a numeral to a float and back to its shortest decimal, is left to tests. If a linear chart is the same, each old tick is within half a pixel of the new one's value, and the exact data overhangs the old axis by less than that. On a logarithmic axis these distances use floats, and are only tested.
+These hold for every comparison of an old axis with a new one:
+- A chart is the same exactly when its old and new labels are identical and no fault was found in the old axis. It's fixed exactly when a fault was found and it isn't refused.
+- Any other chart that isn't refused is rescaled if its first or last label has another value, relabeled if every label keeps its value, and otherwise respaced.
+- An old axis with no usable scale is given just that fault. On any other, repeated labels and a negative zero are found exactly when they're there.
+- On a usable linear old axis, a misplaced label or data that runs off the scale is found exactly when it's out by half a pixel or more. The data here is the chart's min and max, rounded to floats as in today's chart.
+- If a linear chart is the same, each old tick is within half a pixel of the new one's value, and the exact data runs off the old axis by less than that.
 
-The proofs end at the axes and the comparison, before anything is printed. They're about runs that finish: that the program never stops with a panic is only tested. None of the rules above depends on a check at run time.
+The proofs cover choosing an axis and comparing two, in runs that finish. They don't cover how those steps are joined, or the printing. So it's only tested that the report shows the very axis that was chosen, with its group's ticks and its short labels, and that the old axis has the C module's own ticks and labels.
 
 ## What's only tested
 - Splitting the CSV into cells, finding its columns, reading the scale, the width, `whole` and the group's name, which rows are accepted, and the order and wording of the bad ones.
@@ -76,12 +77,14 @@ The proofs end at the axes and the comparison, before anything is printed. They'
 - That a whole chart gets the best whole axis, that one that's already whole stays, and that a chart that asks for nothing isn't affected by the others.
 - That a short label has no exponent and no zeros at the end of a fraction, and that axes are weighed by the labels that they'd show.
 - Reading `--short` from the command line, that reports without it are as they were, and that it leaves the old axis, its faults, the `data` line and the bad rows alone.
-- Giving the C module each chart's values as floats, and turning its floats into decimals.
+- Rounding each chart's values to floats, giving them to the C module, and turning its floats into decimals.
+- Finding a misplaced label or data that runs off the scale on a logarithmic old axis, where distances use floats.
 - Printing the report, including that each label is drawn under its own tick.
 - That labels keep 8 pixels apart or the report says that they're crowded, and that no other allowed axis would fit better. On a linear axis the gaps are measured exactly. On a logarithmic one they use floats, which are exact for whole decades. A tick's value never comes from a float.
 - Which axis looks best, the patterns that logarithmic ticks follow, and the ticks for flat data.
 - Telling when the old module has no usable axis.
 - All of the C code, which runs in a sandbox.
+- That the program never stops with a panic.
 
 Five scripts check what the built program prints, using Python's exact fractions, and floats for logarithms. They call the C module themselves, so they need `cc`.
 - test/rules.py checks the ticks, both drawings, the old axis's faults and the change, for over 30,000 charts.
