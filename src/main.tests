@@ -754,3 +754,83 @@ test "--short doesn't let the input use its letters" with scenarios {
     expect result == run_command("", input: input)
   })
 }
+
+test "any white space is dropped from the ends of cells and headings" with scenarios {
+  input = """
+    name,scale,min,max,whole\u{a0},\u{2009}group
+    North,linear,0,40,,Stores
+    South\u{a0},\u{a0}linear,0,970\u{202f},\u{a0},Stores\u{a0}
+    West,linear,0,300,,"\u{3000}Stores \u{a0}"
+    Years,linear,2015,2025,yes\u{a0},\u{a0}
+
+    """
+
+  stdout = """
+    North: rescaled (the ends of the axis move)
+      data    0 to 40, linear, 400 px, group Stores
+      old     #############################################################
+              +--------------+--------------+--------------+--------------+
+              0             10             20             30             40
+      new     ###
+              +-----------+-----------+-----------+-----------+-----------+
+              0          200         400         600         800        1000
+
+    South: same (nothing changes)
+      data    0 to 970, linear, 400 px, group Stores
+      old     ###########################################################
+              +-----------+-----------+-----------+-----------+-----------+
+              0          200         400         600         800        1000
+      new     ###########################################################
+              +-----------+-----------+-----------+-----------+-----------+
+              0          200         400         600         800        1000
+
+    West: rescaled (the ends of the axis move)
+      data    0 to 300, linear, 400 px, group Stores
+      old     #############################################################
+              +---------+---------+---------+---------+---------+---------+
+              0        50        100       150       200       250       300
+      new     ###################
+              +-----------+-----------+-----------+-----------+-----------+
+              0          200         400         600         800        1000
+
+    Years: rescaled (the ends of the axis move)
+      data    2015 to 2025, linear, 400 px, whole
+      old          ###################################################
+              +---------+---------+---------+---------+---------+---------+
+            2014      2016      2018      2020      2022      2024      2026
+      new     #############################################################
+              +-----+-----+-----+-----+-----+-----+-----+-----+-----+-----+
+            2015  2016  2017  2018  2019  2020  2021  2022  2023  2024  2025
+
+    3 of 4 charts would look different: 3 rescaled
+
+    """
+
+  with_tool(() => {
+    expect run_command("", input: input) == CommandResult { stdout }
+  })
+}
+
+test "a no-break space between other characters stays" with scenarios {
+  input = """
+    name,scale,min,max,include,group
+    New\u{a0}York,linear,0,40,,East\u{a0}coast
+    Boston,linear,0,970,,East coast
+    Target,linear,0,40,1\u{a0}000,
+    Bars,linear,35,97,\u{a0}0\u{a0},
+
+    """
+
+  stdout = """
+    New\u{a0}York: same (nothing changes)
+    Boston: same (nothing changes)
+    Bars: rescaled (the ends of the axis move)
+    1 of 3 charts would look different: 1 rescaled; 1 row couldn't be read
+
+    """
+
+  stderr = "ticks: line 4: include has to be decimal numbers within the range of a double, with spaces between\n"
+  with_tool(() => {
+    expect run_command("--brief", input: input) == CommandResult { exit_code: 2, stdout, stderr }
+  })
+}
