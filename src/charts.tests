@@ -90,6 +90,49 @@ test "spaces around a quoted cell are dropped too" {
     == read("name,scale,min,max\n\"a, b\",log,1,2")
 }
 
+// Unicode's White_Space characters, apart from the line feed, which ends a row.
+const spaces = "\t\u{b}\u{c}\r \u{85}\u{a0}\u{1680}\u{2000}\u{2001}\u{2002}\u{2003}\u{2004}\u{2005}"
+  + "\u{2006}\u{2007}\u{2008}\u{2009}\u{200a}\u{2028}\u{2029}\u{202f}\u{205f}\u{3000}"
+
+// The cells of a header and a row, with every column that's used.
+fn full_table() -> List<Text> {
+  [
+    "name", "scale", "min", "max", "width", "whole", "include", "group", "a b", "log", "1", "2",
+    "300", "yes", "3 4", "G",
+  ]
+}
+
+fn read_table(cells: [Text]) -> Saved { read("{cells[..8].join(",")}\n{cells[8..].join(",")}") }
+
+test "each kind of space is dropped from each cell, inside or outside any quotes" {
+  var cells = full_table()
+  (at, space) = (each(0..cells.size), each(spaces.char_list()))
+  padded = "{space}{cells[at]}{space}"
+  cells[at] = each(padded, "\"{padded}\"", "{space}\"{cells[at]}\"{space}")
+  expect read_table(cells).charts.size == 1
+  expect read_table(cells) == read_table(full_table())
+}
+
+type SpaceIndex = Int where 0 <= it < 24
+type CellIndex = Int where 0 <= it < 16
+type Padding = before(SpaceIndex) | after(SpaceIndex) | quotes
+
+test "spaces at the ends of cells make no difference, in any mix" (
+  steps: List<(CellIndex, Padding)>,
+) {
+  var cells = full_table()
+  for (at, padding) in steps {
+    cell = cells[at]
+    cells[at] = match padding {
+      :before(i) => "{spaces.char_list()[i]}{cell}"
+      :after(i) => "{cell}{spaces.char_list()[i]}"
+      :quotes => if cell.has('"') { cell } else { "\"{cell}\"" }
+    }
+  }
+
+  expect read_table(cells) == read_table(full_table())
+}
+
 test "other text beside a quote is still malformed, and lines are counted as written" {
   expect read(
     "name,scale,min,max\n \"a\nb\" ,log,1,2\n{each(`a "b"`, `"a" b`)},log,1,2\n"
