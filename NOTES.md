@@ -13,8 +13,9 @@
 7. Every tick of a whole chart is a whole number.
 8. The members of a group have identical ticks and labels, whatever the order of the rows and whichever of them `--changed` hides.
 9. A chart that asks for nothing is reported as it would be without the columns `whole`, `include` and `group`, whatever the other charts ask for.
-10. Without `--short`, every report is exactly as it was before there was such an option.
+10. Without `--short`, no axis gets short labels or is weighed by them.
 11. `--short` never changes the old axis, its faults, the `data` line, or which rows are bad or refused.
+12. Spaces of any kind at either end of an unquoted cell or heading never change the report.
 
 ## Other rules
 - A linear step is 1, 2, 2.5 or 5 times a power of ten, and every tick is a multiple of it, so an axis that crosses zero has a tick there.
@@ -26,7 +27,7 @@
 - If a whole chart's data is so narrow that every whole axis is more than three quarters unused, steps of 1, 2, 5 and 10 are weighed, and no longer one, even when the labels are crowded. So 4.9 to 5.1 in 20 pixels gets 4, 6, and 1000.3 to 1000.4 is crowded with 1000, 1001. A logarithmic axis keeps its usual limit too, of four decades between ticks for each decade that the data touches.
 - A whole logarithmic chart is a bad row if the lowest of min and its included values is above 0 and below 1. If min is 0 or less, it's refused.
 - A chart with included values gets the axis that it would if min and max were stretched to take them in. Zero is never added unasked, so a bar chart has to include it.
-- An included value is read as min is. One that can't be read makes a bad row, and so does zero or less on a logarithmic scale, even if the data would be refused. Tabs and line breaks separate the values as spaces do.
+- An included value is read as min is. One that can't be read makes a bad row, and so does zero or less on a logarithmic scale, even if the data would be refused. Tabs and line breaks separate the values as spaces do, but a no-break space doesn't.
 - A group's axis is the one that a single chart would get with all of its members' data and included values, at the narrowest member's width. A member is only crowded if the labels are too close at its own width.
 - Bad rows and refused charts aren't members of a group, though a refused chart's `data` line still names it. If the members differ in scale or in being whole, each is a bad row. An empty `whole` is the same as `no`.
 - The old axis and its faults come from the chart's own scale, min, max and width, and both bars show its own data, whatever it asks for.
@@ -37,5 +38,6 @@
 - An old axis isn't at fault for a misplaced label or an overhang of less than half a pixel. It only has floats, so its ticks and its bar's ends are taken to be at the shortest decimals that give theirs.
 - A drawing is the same length whatever the chart's width, so its labels may take several lines where the real ones fit on one.
 - A row with a wrong value, or with min above max, is named on standard error, in line order, and the other rows are still compared. Malformed CSV stops the run before any report. That includes a row with more or fewer cells than the header, such as a line of only spaces.
-- Column names, scales, `yes` and `no` may be in either case, but case matters in a group's name. Spaces around a cell are dropped, and other columns are ignored, even if they share a name. A column that's used can only be there once.
+- Lines end in LF or CR LF. Any other CR at either end of a cell is dropped as a space. One in the middle of an unquoted cell is malformed CSV, and so is a file that has a CR and no LF.
+- Column names, scales, `yes` and `no` may be in either case, but case matters in a group's name. Other columns are ignored, even if they share a name. A column that's used can only be there once.
 - Control characters in a chart's or a group's name are shown as U+FFFD, in messages too. Groups are told apart by their names as written.

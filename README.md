@@ -24,6 +24,8 @@ Picks round numbers for chart axes in exact decimals, and reports which saved ch
 
 The input is CSV with the columns `name`, `scale` (`linear` or `log`), `min`, `max` and, optionally, `width`, which is the axis's length in pixels (400 if it's left out). Numbers may have any count of digits, and an exponent, within the range of a double.
 
+Whatever Unicode counts as white space, such as a no-break space, is dropped from both ends of every cell and heading. In a quoted cell it's dropped both just inside and just outside the quotes.
+
 Three more optional columns say what a chart's axis needs. An empty cell asks for nothing. examples/needs.csv has a sample of each.
 
 | Column | Meaning |
@@ -72,7 +74,7 @@ These hold for every comparison of an old axis with a new one:
 The proofs cover choosing an axis and comparing two, in runs that finish. They don't cover how those steps are joined, or the printing. So it's only tested that the report shows the very axis that was chosen, with its group's ticks and its short labels, and that the old axis has the C module's own ticks and labels.
 
 ## What's only tested
-- Splitting the CSV into cells, finding its columns, reading the scale, the width, `whole` and the group's name, which rows are accepted, and the order and wording of the bad ones.
+- Splitting the CSV into cells, dropping the spaces around them, finding its columns, reading the scale, the width, `whole` and the group's name, which rows are accepted, and the order and wording of the bad ones.
 - That included values and groups give the very axis that one stretched chart would get, and so that it doesn't depend on the order of the rows or on `--changed`.
 - That a whole chart gets the best whole axis, that one that's already whole stays, and that a chart that asks for nothing isn't affected by the others.
 - That a short label has no exponent and no zeros at the end of a fraction, and that axes are weighed by the labels that they'd show.

@@ -1,8 +1,10 @@
 // Reads saved charts from CSV.
 import csv
+import unicode
 import ./legacy { Width }
 import ./number { Number, at_most }
 import ./numerals { denotes }
+import ./padding
 import ./scale { Range, Scale, includes }
 
 const default_width: Width = 400
@@ -158,7 +160,7 @@ data Columns {
 
 // Only a column that's looked for has to have a name of its own.
 fn find_column(header: csv.Reader, name: Str) -> Size? {
-  names = header.row.map(heading => heading.trim().lower_ascii())
+  names = header.row.map(heading => unicode.trim(heading).lower_ascii())
   if names.count(other => other == name) > 1 {
     fail csv.ParseError { line: header.line, kind: :duplicate_column }
   }
@@ -185,23 +187,24 @@ fn Columns.of(header: csv.Reader) -> Columns {
 
 // A column that's left out is read as an empty cell.
 fn optional_cell(row: [Text], column: Size?) -> Str {
-  if column is some(at) { row[at].trim() } else { "" }
+  if column is some(at) { unicode.trim(row[at]) } else { "" }
 }
 
 fn read_chart(row: [Text], columns: Columns, line: Int) -> Chart {
-  claim if succeeds { denotes(row[columns.min].trim(), result.data.low) }
-  claim if succeeds { denotes(row[columns.max].trim(), result.data.high) }
+  claim if succeeds { denotes(unicode.trim(row[columns.min]), result.data.low) }
+  claim if succeeds { denotes(unicode.trim(row[columns.max]), result.data.high) }
   claim if succeeds and columns.include is some(at) {
-    lists(row[at].trim().words().list(), result.included)
+    lists(unicode.trim(row[at]).words().list(), result.included)
   }
 
-  scale = Scale.from_name(row[columns.scale].trim().lower_ascii()) else fail Mistake.bad_scale
-  (low, low_float) = read_value(row[columns.min].trim()) else fail Mistake.bad_min
-  (high, high_float) = read_value(row[columns.max].trim()) else fail Mistake.bad_max
+  scale =
+    Scale.from_name(unicode.trim(row[columns.scale]).lower_ascii()) else fail Mistake.bad_scale
+  (low, low_float) = read_value(unicode.trim(row[columns.min])) else fail Mistake.bad_min
+  (high, high_float) = read_value(unicode.trim(row[columns.max])) else fail Mistake.bad_max
   if low.compare(high) > 0 { fail Mistake.reversed }
   chart = Chart {
     line,
-    name: row[columns.name].trim(),
+    name: unicode.trim(row[columns.name]),
     scale,
     data: Range { low, high },
     floats: (low_float, high_float),
@@ -222,7 +225,10 @@ fn read_chart(row: [Text], columns: Columns, line: Int) -> Chart {
 
 // A row with a wrong value is set aside, but text that isn't a table of charts is a failure.
 pub fn read(text: Str) -> Saved {
-  strict = csv.repair(text, ',', csv.Leniency { trim_around_quotes: true })
+  // A lone CR beside a comma is dropped as a space, so lines that end in one could run together.
+  if text.has('\r') and not text.has('\n') { fail csv.ParseError { line: 1, kind: :bare_cr } }
+
+  strict = padding.remove(text)
   var rows = csv.reader(strict, ',')
   if not rows.next() { fail MissingColumn { name: "name" } }
   (columns, column_count) = (Columns.of(rows), rows.row.size)

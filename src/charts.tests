@@ -133,6 +133,29 @@ test "spaces at the ends of cells make no difference, in any mix" (
   expect read_table(cells) == read_table(full_table())
 }
 
+test "a line of only spaces isn't skipped as an empty one is" {
+  space = each(spaces.char_list())
+  text = "name,scale,min,max\n{space} {each("", "\n", "\r\n")}"
+  if space == '\r' {
+    expect read(text) fails csv.ParseError { line: 2, kind: :bare_cr }
+  } else {
+    expect read(text) fails csv.ParseError { line: 2, kind: :wrong_cell_count }
+  }
+}
+
+test "a CR doesn't end a line by itself" {
+  last = each("", ",")
+  expect read("name,scale,min,max{last}\ra,log,1,2{last}\r") fails csv.ParseError {
+    line: 1,
+    kind: :bare_cr,
+  }
+
+  expect read("name,scale,min,max\na,log,1,2\rb,log,1,2\n") fails csv.ParseError {
+    line: 2,
+    kind: :bare_cr,
+  }
+}
+
 test "other text beside a quote is still malformed, and lines are counted as written" {
   expect read(
     "name,scale,min,max\n \"a\nb\" ,log,1,2\n{each(`a "b"`, `"a" b`)},log,1,2\n"
