@@ -834,3 +834,65 @@ test "a no-break space between other characters stays" with scenarios {
     expect run_command("--brief", input: input) == CommandResult { exit_code: 2, stdout, stderr }
   })
 }
+
+test "a quote is an ordinary character in a cell that doesn't begin with one" with scenarios {
+  input = """
+    name,scale,min,max,group
+    12" pipe,linear,0,40,2" bore
+    Cards 3"" x 5",linear,0,97,
+    Gauge,linear,0,12",
+    "Hose, 6""\",linear,0,970, "2"" bore"
+
+    """
+
+  stdout = """
+    12" pipe: rescaled (the ends of the axis move)
+      data    0 to 40, linear, 400 px, group 2" bore
+      old     #############################################################
+              +--------------+--------------+--------------+--------------+
+              0             10             20             30             40
+      new     ###
+              +-----------+-----------+-----------+-----------+-----------+
+              0          200         400         600         800        1000
+
+    Cards 3"" x 5": same (nothing changes)
+      data    0 to 97, linear, 400 px
+      old     ###########################################################
+              +-----------+-----------+-----------+-----------+-----------+
+              0          20          40          60          80          100
+      new     ###########################################################
+              +-----------+-----------+-----------+-----------+-----------+
+              0          20          40          60          80          100
+
+    Hose, 6": same (nothing changes)
+      data    0 to 970, linear, 400 px, group 2" bore
+      old     ###########################################################
+              +-----------+-----------+-----------+-----------+-----------+
+              0          200         400         600         800        1000
+      new     ###########################################################
+              +-----------+-----------+-----------+-----------+-----------+
+              0          200         400         600         800        1000
+
+    1 of 3 charts would look different: 1 rescaled; 1 row couldn't be read
+
+    """
+
+  stderr = "ticks: line 4: max has to be a decimal number that's within the range of a double\n"
+  with_tool(() => {
+    expect run_command("", input: input) == CommandResult { exit_code: 2, stdout, stderr }
+  })
+}
+
+test "text after a closing quote still stops the run" with scenarios {
+  input = """
+    name,scale,min,max
+    12" pipe,linear,0,40
+    "Chef" knife,linear,0,97
+
+    """
+
+  stderr = "ticks: line 3: there's text after a cell's closing quote\n"
+  with_tool(() => {
+    expect run_command("", input: input) == CommandResult { exit_code: 2, stderr }
+  })
+}
