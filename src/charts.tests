@@ -156,6 +156,39 @@ test "a CR doesn't end a line by itself" {
   }
 }
 
+table Piece      | text: Str {
+  letter         | "a"
+  quote          | "\""
+  space          | " "
+  no_break_space | "\u{a0}"
+  comma          | ","
+  line_break     | "\n"
+}
+
+// Only puts quotes around a cell that couldn't be read without them.
+fn as_cell(text: Str) -> Text {
+  needs_quotes = unicode.trim(text).starts_with("\"") or text.has(',') or text.has('\n')
+  if needs_quotes { "\"{text.replace("\"", "\"\"")}\"" } else { text }
+}
+
+test "names are read as they're written, wherever they have quotes" (drawn: List<List<Piece>>) {
+  names = drawn.map(pieces => pieces.map(piece => piece.text).join(""))
+  rows = names.map(name => "{as_cell(name)},log,1,2,\u{a0}{as_cell(name)}\u{a0}\n")
+  saved = read("name,scale,min,max,group\n{rows.join("")}")
+  expect saved.charts.size == names.size
+  for i, chart in saved.charts {
+    expect chart.name == unicode.trim(names[i]) and chart.group == chart.name
+  }
+}
+
+test "a quote in a number makes a bad row" {
+  cell = each(`1"`, `1""`, `1"2"`)
+  expect mistake_in("a,linear,{cell},99,") == :bad_min
+  expect mistake_in("a,linear,0,{cell},") == :bad_max
+  expect mistake_in("a,linear,0,1,{cell}") == :bad_width
+  expect mistake_in("a,linear,0,1,0 {cell}", "include") == :bad_include
+}
+
 test "other text beside a quote is still malformed, and lines are counted as written" {
   expect read(
     "name,scale,min,max\n \"a\nb\" ,log,1,2\n{each(`a "b"`, `"a" b`)},log,1,2\n"
