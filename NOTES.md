@@ -37,7 +37,7 @@
 - Each axis is weighed, and called crowded, by the labels that it would show. So `--short` may move the ticks too.
 - An old axis isn't at fault for a misplaced label or an overhang of less than half a pixel. It only has floats, so its ticks and its bar's ends are taken to be at the shortest decimals that give theirs.
 - A drawing is the same length whatever the chart's width, so its labels may take several lines where the real ones fit on one.
-- A row with a wrong value, or with min above max, is named on standard error, in line order, and the other rows are still compared. Malformed CSV stops the run before any report. That includes a row with more or fewer cells than the header, such as a line of only spaces.
+- A row with a wrong value, or with min above max, is named on standard error, in line order, and the other rows are still compared. Malformed CSV stops the run before any report. That includes an unclosed quoted cell, text after a closing quote, and a row with more or fewer cells than the header, such as a line of only spaces.
 - Lines end in LF or CR LF. Any other CR at either end of a cell is dropped as a space. One in the middle of an unquoted cell is malformed CSV, and so is a file that has a CR and no LF.
 - Column names, scales, `yes` and `no` may be in either case, but case matters in a group's name. Other columns are ignored, even if they share a name. A column that's used can only be there once.
 - Control characters in a chart's or a group's name are shown as U+FFFD, in messages too. Groups are told apart by their names as written.

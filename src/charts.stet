@@ -228,7 +228,7 @@ pub fn read(text: Str) -> Saved {
   // A lone CR beside a comma is dropped as a space, so lines that end in one could run together.
   if text.has('\r') and not text.has('\n') { fail csv.ParseError { line: 1, kind: :bare_cr } }
 
-  strict = padding.remove(text)
+  strict = csv.repair(padding.remove(text), ',', csv.Leniency { quotes: :allow_bare })
   var rows = csv.reader(strict, ',')
   if not rows.next() { fail MissingColumn { name: "name" } }
   (columns, column_count) = (Columns.of(rows), rows.row.size)

@@ -4,4 +4,5 @@ test remove {
   "\u{feff} \"a , b\" , c"             => "\u{feff}\"a , b\",c"
   "a\n\r\n\u{a0}\n ,\n "               => "a\n\r\n\u{a0}\n,\n "
   "a , \"b , c\n d"                    => "a,\"b , c\n d"
+  "2\" , \"a , b\" , 3\""              => "2\",\"a , b\",3\""
 }
