@@ -896,3 +896,63 @@ test "text after a closing quote still stops the run" with scenarios {
     expect run_command("", input: input) == CommandResult { exit_code: 2, stderr }
   })
 }
+
+test "a width is read as min is, and has to be exactly whole" with scenarios {
+  input = """
+    name,scale,min,max,width
+    A,linear,0,97,400.0
+    B,linear,0,97,1.6e2
+    C,linear,0,97,400.5
+    D,linear,0,97,400.00000000000000000001
+    E,linear,0,97,0.0
+    F,linear,0,97,2147483648.0
+    G,linear,0,97,1e999999999
+    H,linear,0,97,8000e-1
+
+    """
+
+  stdout = """
+    A: same (nothing changes)
+      data    0 to 97, linear, 400 px
+      old     ###########################################################
+              +-----------+-----------+-----------+-----------+-----------+
+              0          20          40          60          80          100
+      new     ###########################################################
+              +-----------+-----------+-----------+-----------+-----------+
+              0          20          40          60          80          100
+
+    B: same (nothing changes)
+      data    0 to 97, linear, 160 px
+      old     ###########################################################
+              +-----------------------------+-----------------------------+
+              0                            50                            100
+      new     ###########################################################
+              +-----------------------------+-----------------------------+
+              0                            50                            100
+
+    H: same (nothing changes)
+      data    0 to 97, linear, 800 px
+      old     ###########################################################
+              +-----+-----+-----+-----+-----+-----+-----+-----+-----+-----+
+              0    10    20    30    40    50    60    70    80    90    100
+      new     ###########################################################
+              +-----+-----+-----+-----+-----+-----+-----+-----+-----+-----+
+              0    10    20    30    40    50    60    70    80    90    100
+
+    0 of 3 charts would look different; 5 rows couldn't be read
+
+    """
+
+  stderr = """
+    ticks: line 4: the width has to be a whole number of pixels, from 1 to 2147483647
+    ticks: line 5: the width has to be a whole number of pixels, from 1 to 2147483647
+    ticks: line 6: the width has to be a whole number of pixels, from 1 to 2147483647
+    ticks: line 7: the width has to be a whole number of pixels, from 1 to 2147483647
+    ticks: line 8: the width has to be a whole number of pixels, from 1 to 2147483647
+
+    """
+
+  with_tool(() => {
+    expect run_command("", input: input) == CommandResult { exit_code: 2, stdout, stderr }
+  })
+}
