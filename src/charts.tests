@@ -30,6 +30,39 @@ test "a wrong value is a mistake" {
   expect mistake_in("a,linear,0,1,{each("0", "-4", "1.5", "2147483648")}") == :bad_width
 }
 
+type Places = Int where 0 <= it <= 30
+
+// Writes count × 10^-places with the point moved left, and an exponent that makes up for it.
+fn spelling(count: Str, places: Int, shift: Places) -> Text {
+  digits = count.pad_start(places + shift, '0')
+  point = digits.size - places - shift
+  "{digits[..point]}.{digits[point..]}{if shift == 0 { "" } else { "e{shift}" }}"
+}
+
+test "a width goes by its exact value, however it's written" (
+  pixels: u32,
+  places: Places,
+  shift: Places,
+) {
+  digits = "{pixels}{"0".repeat(places)}"
+  whole = "{each("", "+", "00")}{spelling(digits, places, shift)}"
+  if 1 <= pixels <= 2_147_483_647 {
+    expect samples.chart("linear,0,1,{whole}").width == Int(pixels)
+  } else {
+    expect mistake_in("a,linear,0,1,{whole}") == :bad_width
+  }
+
+  expect mistake_in("a,linear,0,1,-{spelling(digits, places, shift)}") == :bad_width
+  expect mistake_in("a,linear,0,1,{spelling("{digits}1", places + 1, shift)}") == :bad_width
+}
+
+test "the limits on a width are exact" {
+  expect samples.chart("linear,0,1,{each("1.0", "0.1e1", "10E-1")}").width == 1
+  expect samples.chart("linear,0,1,2.147483647e9").width == 2_147_483_647
+  width = each("0.99999999999999999999", "2147483647.00000000001", "1e19", "1e308", "1e-999999999")
+  expect mistake_in("a,linear,0,1,{width}") == :bad_width
+}
+
 test "the extremes of a double are allowed" {
   expect mistake_in("a,linear,-1.7976931348623157e308,5e-324,2147483647") is none
   expect mistake_in("a,linear,-0,0e999,1") is none
