@@ -22,7 +22,7 @@ Picks round numbers for chart axes in exact decimals, and reports which saved ch
 
     1 of 1 chart would look different: 1 fixed
 
-The input is CSV with the columns `name`, `scale` (`linear` or `log`), `min`, `max` and, optionally, `width`, which is the axis's length in pixels (400 if it's left out). Numbers may have any count of digits, and an exponent, within the range of a double.
+The input is CSV with the columns `name`, `scale` (`linear` or `log`), `min`, `max` and, optionally, `width`, which is the axis's length in pixels (400 if it's left out). Numbers may have any count of digits, and an exponent, within the range of a double. A width's exact value has to be whole, from 1 to 2147483647, so `400.0` and `4e2` are both 400.
 
 Whatever Unicode counts as white space, such as a no-break space, is dropped from both ends of every cell and heading. In a quoted cell it's dropped both just inside and just outside the quotes. In a cell that doesn't begin with a quote, spaces aside, each quote is an ordinary character, as in `12" pipe`.
 

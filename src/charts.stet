@@ -116,7 +116,12 @@ fn read_value(text: Str) -> (Number, F64)? {
 }
 
 fn read_width(text: Str) -> Width? {
-  if text.is_empty() { default_width } else { Width.of(try text.to_int()) }
+  if text.is_empty() { return default_width }
+  (exact, _) = try read_value(text)
+
+  // Reading drops trailing zeros, so only a fraction has decimal places left.
+  if exact.exponent < 0 { return none }
+  Width.of(try exact.line_up(0).to_int())
 }
 
 table read_whole(lower_case: Str) -> Bool? {
