@@ -155,3 +155,8 @@ test "short labels may be exactly 8 pixels apart, but no closer" {
   expect not choose(:linear, data, 26, style: :short).is_crowded
   expect choose(:linear, data, 25, style: :short).is_crowded
 }
+
+test "an axis that keeps its usual labels is only crowded if those are" {
+  kept = choose(:linear, range("25001", "25001"), 80, style: :short)
+  expect kept.labels == ["25000", "25001", "25002"] and not kept.is_crowded
+}

@@ -956,3 +956,80 @@ test "a width is read as min is, and has to be exactly whole" with scenarios {
     expect run_command("", input: input) == CommandResult { exit_code: 2, stdout, stderr }
   })
 }
+
+test "--short keeps the usual labels if more than three digits would make them longer"
+    with scenarios {
+  input = """
+    name,scale,min,max,width
+    Flat,linear,25001,25001,80
+    Odometer,linear,2000000,2000005,400
+    Index,linear,10000,11250,400
+    Price,linear,100000,112500,400
+    Users,linear,1000000,1010000,400
+    Small,linear,8750,10000,400
+
+    """
+
+  stdout = """
+    Flat: same (nothing changes)
+      data    25001 to 25001, linear, 80 px
+      old                                   #
+              +-----------------------------+-----------------------------+
+            25000                         25001                         25002
+      new                                   #
+              +-----------------------------+-----------------------------+
+            25000                         25001                         25002
+
+    Odometer: fixed (repeated labels, label doesn't match its tick)
+      data    2000000 to 2000005, linear, 400 px
+      old     #############################################################
+              +-----------+-----------+-----------+-----------+-----------+
+            2e+06       2e+06       2e+06       2e+06       2e+06       2e+06
+      new     #############################################################
+              +-----------+-----------+-----------+-----------+-----------+
+           2000000     2000001     2000002     2000003     2000004     2000005
+
+    Index: rescaled (the ends of the axis move)
+      data    10000 to 11250, linear, 400 px
+      old     #######################################################
+              +--------+-------+--------+-------+--------+-------+--------+
+            10000    10200   10400    10600   10800    11000   11200    11400
+      new     #############################################################
+              +-----------+-----------+-----------+-----------+-----------+
+            10000       10250       10500       10750       11000       11250
+
+    Price: rescaled (the ends of the axis move)
+      data    100000 to 112500, linear, 400 px
+      old     #######################################################
+              +--------+-------+--------+-------+--------+-------+--------+
+           100000   102000  104000   106000  108000   110000  112000   114000
+      new     #############################################################
+              +-----------+-----------+-----------+-----------+-----------+
+            100k       102.5k       105k       107.5k       110k       112.5k
+
+    Users: relabeled (the same ticks are written differently)
+      data    1000000 to 1010000, linear, 400 px
+      old     #############################################################
+              +-----------+-----------+-----------+-----------+-----------+
+            1e+06     1.002e+06   1.004e+06   1.006e+06   1.008e+06   1.01e+06
+      new     #############################################################
+              +-----------+-----------+-----------+-----------+-----------+
+             1M        1.002M      1.004M      1.006M      1.008M       1.01M
+
+    Small: rescaled (the ends of the axis move)
+      data    8750 to 10000, linear, 400 px
+      old           #######################################################
+              +--------+-------+--------+-------+--------+-------+--------+
+            8600     8800    9000     9200    9400     9600    9800     10000
+      new     #############################################################
+              +-----------+-----------+-----------+-----------+-----------+
+            8.75k        9k         9.25k       9.5k        9.75k        10k
+
+    5 of 6 charts would look different: 1 fixed, 3 rescaled, 1 relabeled
+
+    """
+
+  with_tool(() => {
+    expect run_command("--short", input: input) == CommandResult { stdout }
+  })
+}
