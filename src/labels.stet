@@ -32,6 +32,20 @@ spec fn has_largest_letter(label: [u8], tick: Number) -> Bool {
   (power == 0 or tick.reaches(power)) and (power == 12 or not tick.reaches(power + 3))
 }
 
+// Whether a label has a letter, and more than three digits before it.
+spec fn is_over_three_digits(label: [u8]) -> Bool {
+  power_of_letter(label) != 0 and label.count(c => '0' <= c <= '9') > 3
+}
+
+// Whether short labels that need more than three digits are no longer than the usual ones.
+spec fn earn_their_digits(short: [Text], usual: [Text]) -> Bool {
+  if any label in short { is_over_three_digits(label) } {
+    every label in short {
+      any other in usual { label.size <= other.size }
+    }
+  }
+}
+
 // Whether these labels have the letters that the style asks for, and no others.
 pub spec fn have_the_letters_of(labels: [Text], ticks: [Number], style: Style) -> Bool {
   opaque
@@ -180,6 +194,7 @@ pub fn for_axis(ticks: [Number], style: Style) -> List<Text> {
   claim result.size == ticks.size
   claim every i in 0..ticks.size { says_exactly(result[i], ticks[i]) }
   claim have_the_letters_of(result, ticks, style)
+  claim earn_their_digits(result, write(ticks))
 
   if style is :short and suit_short_labels(ticks) {
     ticks.map(tick => short_label(tick))

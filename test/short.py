@@ -21,7 +21,7 @@ def value_of(label):
     return Fraction(number) * UNITS[letter]
 
 
-def gets_short_labels(ticks):
+def is_in_short_range(ticks):
     sizes = [abs(tick) for tick in ticks]
     is_ruled_out = any(size >= 10**15 or 0 < size < Fraction(1, 1000) for size in sizes)
     return max(sizes) >= 10_000 and not is_ruled_out
@@ -33,9 +33,17 @@ def short_label(tick):
     return f"{count.normalize():f}{letter}"
 
 
+def has_extra_digits(labels):
+    return any(re.search(r"(\d\.?){4}[kMBT]", label) for label in labels)
+
+
 def shown(usual):
     """Returns an axis with the labels that --short gives it."""
-    return Axis(usual.ticks, list(map(short_label, usual.ticks))) if gets_short_labels(usual.ticks) else usual
+    if not is_in_short_range(usual.ticks):
+        return usual
+    short = list(map(short_label, usual.ticks))
+    is_longer = max(map(len, short)) > max(map(len, usual.labels))
+    return usual if has_extra_digits(short) and is_longer else Axis(usual.ticks, short)
 
 
 def check_is_best(single, new):
@@ -59,7 +67,8 @@ def check_chart(row, entry, usual, single):
     """`usual` is the entry that the row gets without --short."""
     chart, new, usual_new = chart_of(row), new_axis(entry, value_of), new_axis(usual)
     assert new == shown(usual_new if new.ticks == usual_new.ticks else new)
-    assert any(label[-1] in UNITS for label in new.labels) == gets_short_labels(new.ticks)
+    has_letters = any(label[-1] in UNITS for label in new.labels)
+    assert is_in_short_range(new.ticks) or not has_letters
     assert len(set(new.labels)) == len(new.labels)
     assert new.ticks[0] <= Fraction(single.min) and Fraction(single.max) <= new.ticks[-1]
     check_is_best(single, new)
@@ -74,10 +83,11 @@ def check_chart(row, entry, usual, single):
     else:
         assert entry.change == difference(old_axis(chart), new)
 
-    seen[f"{'short' if gets_short_labels(new.ticks) else 'usual'} on a {row.scale} scale"] += 1
+    seen[f"{'short' if has_letters else 'usual'} on a {row.scale} scale"] += 1
     seen["other ticks"] += new.ticks != usual_new.ticks
     seen["no longer crowded"] += usual.is_crowded and not entry.is_crowded
-    seen["more than three digits"] += any(re.search(r"(\d\.?){4}[kMBT]", label) for label in new.labels)
+    seen["more than three digits"] += has_extra_digits(new.labels)
+    seen["too long"] += is_in_short_range(new.ticks) and not has_letters
     seen["too large"] += new.ticks[-1] == 10**15
     seen["too small"] += 0 < new.ticks[0] < Fraction(1, 1000) and 10_000 <= new.ticks[-1] < 10**15
     return new
@@ -136,4 +146,4 @@ rng.shuffle(rows)
 check_file(rows)
 
 # Each case was seen many times, so no check passed by default.
-assert len(seen) == 9 and min(seen.values()) >= 20, seen
+assert len(seen) == 10 and min(seen.values()) >= 20, seen
