@@ -1,7 +1,7 @@
 # Notes
 
 ## Open questions
-- **What should `--short` write for a tick that needs more than three digits?** The ticket allows three before the letter, but rounding would break rules 2 and 5: 2000000, 2000001 and 2000002 would all be 2M. So such a tick keeps its letter and every digit that it needs, as in 102.5k and 2.000001M, and its axis is weighed by those labels. There are never more than three digits before the point. The alternative is to leave such an axis with its usual labels, which can be shorter.
+None.
 
 ## Rules that must always hold
 1. My data never runs off the scale: the axis reaches the smallest and the largest value, and every value in `include`.
@@ -34,6 +34,7 @@
 - An axis without short labels is written in scientific notation when that shortens its longest label by five characters or more.
 - With `--short`, a new axis on either scale gets short labels if it has a tick of 10,000 or more, none of 1e15 or more, and none above 0 and below 0.001. Signs are ignored.
 - On such an axis, a tick of 1,000 or more, ignoring its sign, takes the largest of `k`, `M`, `B` and `T` that it reaches. A smaller one is written in full, with no exponent. No fraction ends in a zero, so an axis may have 0.01, 500, 2.5k and 1M.
+- If any tick would need more than three digits before its letter, counting both sides of the point, the axis only gets short labels if the longest has no more characters than the longest of its usual ones. Otherwise the whole axis keeps its usual labels. A tick below 1,000 has no letter, so the digits of 0.001 don't count.
 - Each axis is weighed, and called crowded, by the labels that it would show. So `--short` may move the ticks too.
 - An old axis isn't at fault for a misplaced label or an overhang of less than half a pixel. It only has floats, so its ticks and its bar's ends are taken to be at the shortest decimals that give theirs.
 - A drawing is the same length whatever the chart's width, so its labels may take several lines where the real ones fit on one.

@@ -38,7 +38,7 @@ They only affect the new axis. Both bars still show the chart's own data, and it
 
     data    35 to 97, linear, 400 px, whole, including 0 1.2e2, group Stores
 
-`--short` labels big numbers on the new axes as 25k, 1.5M, 2B and 3T. An axis needs a tick of 10,000 or more for that, so years are left alone, and NOTES.md has the exact rules. A label is never rounded, so one that needs more than three digits keeps them, as in 102.5k. Axes are weighed by the labels that they'd show, so a narrow chart may get other ticks. The old axis and the `data` line stay as they are, and the input can't use these letters.
+`--short` labels big numbers on the new axes as 25k, 1.5M, 2B and 3T. An axis needs a tick of 10,000 or more for that, so years are left alone, and NOTES.md has the exact rules. A label is never rounded. If one needs more than three digits, as 102.5k and 10.25k do, the axis keeps its usual labels unless the longest short one is no longer than the longest of those. Axes are weighed by the labels that they'd show, so a narrow chart may get other ticks. The old axis and the `data` line stay as they are, and the input can't use these letters.
 
 Each chart gets the first of these that applies:
 
@@ -62,7 +62,7 @@ These hold for every new axis that's chosen, with or without `--short`, whatever
 - An axis is refused if it's logarithmic and the data includes zero or a negative value, and in no other case.
 - Every tick of a whole chart is a whole number. A whole logarithmic chart that reaches between 0 and 1 can't have such an axis. That it becomes a bad row is only tested, and a check at run time would stop the program if one got through.
 - The members of a group get identical ticks and labels. If they differ in scale or in being whole, each becomes a bad row. Grouping drops no other chart, and keeps their order.
-- With `--short`, an axis gets letters exactly when it has a tick of 10,000 or more, none of 1e15 or more, and none between 0 and 0.001, ignoring signs. Each of its ticks from 1,000 up then takes the largest of k, M, B and T that it reaches. No other label has one of those letters.
+- With `--short`, an axis gets letters exactly when it has a tick of 10,000 or more, none of 1e15 or more, and none between 0 and 0.001, ignoring signs, unless some label would have more than three digits before its letter and the longest would be longer than the longest usual one. Each of its ticks from 1,000 up then takes the largest of k, M, B and T that it reaches. No other label has one of those letters. The lengths here are those of the labels that the program writes, and it's only tested that they have no needless digits.
 
 These hold for every comparison of an old axis with a new one:
 - A chart is the same exactly when its old and new labels are identical and no fault was found in the old axis. It's fixed exactly when a fault was found and it isn't refused.

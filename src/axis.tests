@@ -144,7 +144,7 @@ test chosen_short {
   :linear, "25000", "25000", 400     => "24k 25k 26k"
   :linear, "9000", "9000", 400       => "8k 9k 10k"
   :linear, "100000", "112500", 400   => "100k 102.5k 105k 107.5k 110k 112.5k"
-  :linear, "2000000", "2000002", 160 => "2M 2.000001M 2.000002M"
+  :linear, "2000000", "2000002", 160 => "2000000 2000001 2000002"
   :linear, "0", "9.9e14", 400        => "0 2e14 4e14 6e14 8e14 1e15"
   :log, "41000", "47000", 400        => "41k 42k 43k 44k 45k 46k 47k"
 }

@@ -50,11 +50,13 @@ spec fn earn_their_digits(short: [Text], usual: [Text]) -> Bool {
 pub spec fn have_the_letters_of(labels: [Text], ticks: [Number], style: Style) -> Bool {
   opaque
   labels.size == ticks.size
-    and if style is :short and is_in_short_range(ticks) {
-      every i in 0..ticks.size { has_largest_letter(labels[i], ticks[i]) }
-    } else {
-      every label in labels { power_of_letter(label) == 0 }
-    }
+    and if style is :short
+        and is_in_short_range(ticks)
+        and earn_their_digits(short_labels(ticks), write(ticks)) {
+          every i in 0..ticks.size { has_largest_letter(labels[i], ticks[i]) }
+        } else {
+          every label in labels { power_of_letter(label) == 0 }
+        }
 }
 
 // Leaves out the point if there's no fraction, and the power of ten if it's 0.
@@ -167,6 +169,15 @@ fn short_label(value: Number) -> Text {
   label
 }
 
+fn short_labels(ticks: [Number]) -> List<Text> { ticks.map(tick => short_label(tick)) }
+
+// Whether a short label has more than three digits before a letter, so 0.001 doesn't count.
+fn has_extra_digits(label: Str) -> Bool {
+  label.bytes.last() is some(last)
+    and last is 'k' | 'M' | 'B' | 'T'
+    and label.bytes.count(c => c.is_digit()) > 3
+}
+
 // An axis needs a tick of 10,000 or more, so that years are left alone. There's no letter for 1e15,
 // and a tick below 0.001 would be long in full.
 fn suit_short_labels(ticks: [Number]) -> Bool {
@@ -196,11 +207,13 @@ pub fn for_axis(ticks: [Number], style: Style) -> List<Text> {
   claim have_the_letters_of(result, ticks, style)
   claim earn_their_digits(result, write(ticks))
 
-  if style is :short and suit_short_labels(ticks) {
-    ticks.map(tick => short_label(tick))
-  } else {
-    write(ticks)
-  }
+  if style is :usual or not suit_short_labels(ticks) { return write(ticks) }
+
+  short = short_labels(ticks)
+  if not short.any(label => has_extra_digits(label)) { return short }
+
+  usual = write(ticks)
+  if longest(short) <= longest(usual) { short } else { usual }
 }
 
 pub fn has_repeat(labels: [Text]) -> Bool {

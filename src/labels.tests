@@ -38,11 +38,26 @@ test shortened {
   [-10, -5], 3                       => "-10k -5k"
 }
 
-test "a short label isn't rounded to three digits" {
+test "a label isn't rounded to three digits, and keeps its letter if the axis's are no longer" {
   expect shortened([1000, 1025, 1050], 2) == "100k 102.5k 105k"
-  expect shortened([2_000_000, 2_000_001, 2_000_002], 0) == "2M 2.000001M 2.000002M"
+  expect shortened([-1025, -1000], 2) == "-102.5k -100k"
+  expect shortened([1000, 1002], 3) == "1M 1.002M"
+  expect shortened([100_001, 100_002], 7) == "1.00001T 1.00002T"
+  expect shortened([9975, 10_000], 0) == "9975 10000"
+  expect shortened([1000, 1025], 1) == "10000 10250"
+  expect shortened([2_000_000, 2_000_001, 2_000_002], 0) == "2000000 2000001 2000002"
   expect shortened([9_999_995, 10_000_000], -1) == "999.9995k 1M"
-  expect shortened([999_999_999_999_999], 0) == "999.999999999999T"
+  expect shortened([999_999_999_999_999], 0) == "999999999999999"
+}
+
+test "it's the longest labels that are compared, and not each tick's two" {
+  expect shortened([9975, 100_000], 0) == "9.975k 100k"
+}
+
+test "labels of up to three digits before a letter may be longer than the usual ones" {
+  decades = [Number(1, each(0, -3)), Number(1, 8), Number(1, 9)]
+  expect write(decades)[1..] == ["1e8", "1e9"]
+  expect for_axis(decades, :short)[1..] == ["100M", "1B"]
 }
 
 test "small, huge and tiny ticks keep their usual labels" {

@@ -41,11 +41,11 @@ expect_exit 0 "$PROGRAM" long
 expect_text out " 1.${zeros}0"
 test "$(grep -cF " 1.${zeros}1" out)" = 2  # It's in the data's line, and is the last label.
 
-# So do their short labels.
+# So do those with --short, where a letter would only make them longer.
 printf 'name,scale,min,max\nlong,linear,25000,25000.%s1\n' "$zeros" > long
 expect_exit 0 "$PROGRAM" --short long
-expect_text out " 25k"
-expect_text out " 25.000${zeros}1k"
+expect_text out " 25000.${zeros}0"
+test "$(grep -cF " 25000.${zeros}1" out)" = 2
 
 expect_exit 2 "$PROGRAM" --unknown
 
