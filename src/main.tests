@@ -1033,3 +1033,95 @@ test "--short keeps the usual labels if more than three digits would make them l
     expect run_command("--short", input: input) == CommandResult { stdout }
   })
 }
+
+test "a narrow whole logarithmic chart gets the axis that leaves the least unused" with scenarios {
+  input = """
+    name,scale,min,max,width,whole
+    Mean,log,1000.4,1000.5,400,yes
+    Across,log,999.95,1000.05,400,yes
+    Retries,log,1.02,1.1,400,yes
+    Flat,log,1000.5,1000.5,400,yes
+
+    """
+
+  stdout = """
+    Mean: rescaled (the ends of the axis move)
+      data    1000.4 to 1000.5, logarithmic, 400 px, whole
+      old     #
+              +-----------------------------------------------------------+
+            1000                                                        10000
+      new                             #######
+              +-----------------------------------------------------------+
+            1000                                                        1001
+
+    Across: rescaled (the ends of the axis move)
+      data    999.95 to 1000.05, logarithmic, 400 px, whole
+      old                                   #
+              +-----------------------------+-----------------------------+
+             100                          1000                          10000
+      new                                  ####
+              +-----------------------------+-----------------------------+
+             999                          1000                          1001
+
+    Retries: rescaled (the ends of the axis move)
+      data    1.02 to 1.1, logarithmic, 400 px, whole
+      old      ##
+              +-----------------------------------------------------------+
+              1                                                          10
+      new       #######
+              +-----------------------------------------------------------+
+              1                                                           2
+
+    Flat: same (nothing changes)
+      data    1000.5 to 1000.5, logarithmic, 400 px, whole
+      old     #
+              +-----------------------------------------------------------+
+            1000                                                        10000
+      new     #
+              +-----------------------------------------------------------+
+            1000                                                        10000
+
+    3 of 4 charts would look different: 3 rescaled
+
+    """
+
+  with_tool(() => {
+    expect run_command("", input: input) == CommandResult { stdout }
+  })
+}
+
+test "a group of flat charts at different values gets the shortest whole axis too" with scenarios {
+  input = """
+    name,scale,min,max,width,whole,group
+    6" main,log,25000.4,25000.4,400.0,yes,Flow\u{a0}
+    8" main,log,25000.5,25000.5,,yes,Flow
+
+    """
+
+  stdout = """
+    6" main: rescaled (the ends of the axis move)
+      data    25000.4 to 25000.4, logarithmic, 400 px, whole, group Flow
+      old                             #
+              +-----------------------------------------------------------+
+            10000                                                      100000
+      new                             #
+              +-----------------------------------------------------------+
+            25000                                                       25001
+
+    8" main: rescaled (the ends of the axis move)
+      data    25000.5 to 25000.5, logarithmic, 400 px, whole, group Flow
+      old                             #
+              +-----------------------------------------------------------+
+            10000                                                      100000
+      new                                   #
+              +-----------------------------------------------------------+
+            25000                                                       25001
+
+    2 of 2 charts would look different: 2 rescaled
+
+    """
+
+  with_tool(() => {
+    expect run_command("--short", input: input) == CommandResult { stdout }
+  })
+}
