@@ -120,6 +120,24 @@ test "a crowded axis that's already whole stays, though 5 and 6 would fit" {
   expect chosen_whole(:log, "5.37", "5.37", 14) == "1 10"
 }
 
+type Zeros = Int where 0 <= it <= 40
+type Hundredths = Int where 0 <= it <= 99
+
+// The data starts within 1 of a round number, where a longer axis would be rounder.
+test "with room for labels, very narrow whole data gets the nearest whole numbers" (
+  scale_up: Zeros,
+  round: u8,
+  start: Hundredths,
+  narrowing: Zeros,
+) {
+  whole = Number(Int(round) + 2, scale_up).minus(Number(each(0, 1), 0))
+  low = whole.minus(Number(-start, -2))
+  data = Range { low, high: low.minus(Number(-1, -2 - narrowing)) }
+  ticks = choose(:log, data, 2_147_483_647, is_whole: true).ticks
+  expect ticks.size == 2 and ticks[0].compare(whole) == 0
+  expect ticks[1].minus(whole).compare(Number(1, 0)) == 0
+}
+
 fn has_no_fraction(value: Number) -> Bool {
   value.steps_below(Number(1, 0)) == value.steps_above(Number(1, 0))
 }

@@ -39,11 +39,14 @@ def cost(chart, ticks):
     return min(roundness_costs(chart, ticks)) + 0.5 * sum(errors) / len(errors) + 2 * waste(chart, ticks)
 
 
-def ranks(chart, axis):
+def ranks(chart, axis, is_whole=False):
     """Returns the best and the worst that an axis can rank, given the floats. The lowest wins."""
     is_wasteful, weighed = waste(chart, axis.ticks) > TOLERABLE_WASTE, cost(chart, axis.ticks)
     certain, possible = count_overlaps(chart, axis)
-    return (is_wasteful, certain, weighed), (is_wasteful, possible, weighed + ROUNDING_IN_A_COST)
+
+    # The longer an axis is, the more of it the same data leaves unused.
+    length = axis.ticks[-1] / axis.ticks[0] if is_wasteful and is_whole and chart.scale == "log" else 0
+    return (is_wasteful, certain, length, weighed), (is_wasteful, possible, length, weighed + ROUNDING_IN_A_COST)
 
 
 def check(chart, entry):

@@ -12,9 +12,9 @@ from decimal import Decimal
 from fractions import Fraction
 
 from choice import MAX_INTERVALS, ranks
-from rules import (Chart, check_drawing, difference, everyday_chart, has_round_step, magnitude, new_axis,
+from rules import (Chart, check_drawing, difference, everyday_chart, is_ladder, magnitude, new_axis,
                    old_axis, parse, random_range, rng)
-from spacing import allowed_axes, count_overlaps, labeled
+from spacing import TOLERABLE_WASTE, allowed_axes, count_overlaps, labeled, waste
 
 Row = namedtuple("Row", "scale min max width whole include group", defaults=["", "", ""])
 seen = Counter()
@@ -113,7 +113,7 @@ def check_file(rows):
 
 def is_too_long(chart, ticks):
     """Whether a step or a stride is beyond what NOTES.md allows for data that's narrower than 1."""
-    if chart.scale == "log" and not has_round_step(ticks):
+    if chart.scale == "log" and is_ladder(ticks):
         return magnitude(ticks[1] / ticks[0]) > 4 * (magnitude(chart.high) - magnitude(chart.low) + 1)
     return ticks[1] - ticks[0] > 10
 
@@ -137,9 +137,10 @@ def check_whole_is_best(rows):
             assert entry == plain, row
             seen["already whole"] += 1
         elif chart.low < chart.high:
-            best, _ = ranks(chart, new)
+            best, _ = ranks(chart, new, is_whole=True)
             for other in whole_axes(chart):
-                assert best <= ranks(chart, other)[1], f"{other.labels} would be better for {row}"
+                assert best <= ranks(chart, other, is_whole=True)[1], f"{other.labels} would be better for {row}"
+            seen["mostly unused on a log scale"] += row.scale == "log" and waste(chart, new.ticks) > TOLERABLE_WASTE
             seen[f"made whole on a {row.scale} scale"] += 1
         elif row.scale == "linear":
             assert new.ticks == [math.floor(chart.low), math.ceil(chart.low)], row
@@ -165,14 +166,22 @@ def short_whole_chart():
     return Row(scale, str(low), str(high), rng.randint(1, rng.choice([60, 900])), "yes")
 
 
+def narrow_whole_chart():
+    """Returns a logarithmic chart near a round number, whose whole axes are all likely to be mostly unused."""
+    near = Decimal(rng.choice([1, 1, 2, 3, 5, 12])).scaleb(rng.choice([0, 1, 3, rng.randint(0, 25)]))
+    low = max(near + Decimal(rng.randint(-200, 200)) / rng.choice([100, 10_000]), 1)
+    high = low + Decimal(rng.randint(1, 60)).scaleb(-rng.choice([2, 3, 25]))
+    return Row("log", str(low), str(high), rng.randint(1, rng.choice([80, 900])), "yes")
+
+
 def main():
     rows = [row for i in range(2000) for row in random_group(rng.choice(["", f"g{i}", f"G{i - 1}"]))]
     rng.shuffle(rows)
     check_file(rows)
-    check_whole_is_best([short_whole_chart() for _ in range(4000)])
+    check_whole_is_best([short_whole_chart() for _ in range(4000)] + [narrow_whole_chart() for _ in range(2000)])
 
     # Each case was seen many times, so no check passed by default.
-    assert len(seen) == 8 and min(seen.values()) >= 20, seen
+    assert len(seen) == 9 and min(seen.values()) >= 20, seen
 
 
 if __name__ == "__main__":

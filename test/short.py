@@ -8,7 +8,8 @@ from fractions import Fraction
 
 import old_module
 from choice import MAX_INTERVALS, ranks
-from needs import Row, chart_of, is_refused, is_whole, random_group, report, single_charts, whole_axes
+from needs import (Row, chart_of, is_refused, is_whole, narrow_whole_chart, random_group, report, single_charts,
+                   whole_axes)
 from rules import Axis, check_drawing, check_new_axis, difference, new_axis, old_axis, parse, random_range, rng
 from spacing import PIXELS_BETWEEN_LABELS, allowed_axes, count_overlaps
 
@@ -48,19 +49,19 @@ def shown(usual):
 
 def check_is_best(single, new):
     """`single` is the row that would get this axis if it were alone."""
-    chart = chart_of(single)
-    if single.whole == "yes":
+    chart, asks_for_whole = chart_of(single), single.whole == "yes"
+    if asks_for_whole:
         assert is_whole(new)
     else:
         check_new_axis(chart, new)
     if chart.low == chart.high:
         return
 
-    best, _ = ranks(chart, new)
-    for other in map(shown, (whole_axes if single.whole == "yes" else allowed_axes)(chart)):
+    best, _ = ranks(chart, new, asks_for_whole)
+    for other in map(shown, (whole_axes if asks_for_whole else allowed_axes)(chart)):
         assert other.ticks != new.ticks or other.labels == new.labels
         if len(other.ticks) - 1 <= MAX_INTERVALS:
-            assert best <= ranks(chart, other)[1], f"{other.labels} would be better"
+            assert best <= ranks(chart, other, asks_for_whole)[1], f"{other.labels} would be better"
 
 
 def check_chart(row, entry, usual, single):
@@ -142,6 +143,7 @@ rows = [row for i in range(600) for row in random_group(rng.choice(["", f"g{i}"]
 rows += [Row(rng.choice(["linear", "log"]), *random_range(), rng.randint(1, 900)) for _ in range(500)]
 rows += [chart_near_a_limit() for _ in range(3000)]
 rows += [chart_that_just_fits() for _ in range(1000)]
+rows += [narrow_whole_chart() for _ in range(500)]
 rng.shuffle(rows)
 check_file(rows)
 
