@@ -25,6 +25,7 @@ None.
 - If min equals max, the axis goes past that value on both sides. On a linear axis it goes by one in the last digit that isn't zero, however the value was written. So 5.37 gets 5.36, 5.37, 5.38; 100 gets 0, 100, 200; and 5.00 gets 4, 5, 6. Zero gets -1, 0, 1. It keeps that step even when its labels are crowded.
 - A whole chart gets the best of the axes whose ticks are all whole, so an axis that's already whole stays. Flat linear data between whole numbers gets those two, so 5.37 gets 5, 6. Flat logarithmic data at 1 gets 1, 10, which only goes past it on one side.
 - If a whole chart's data is so narrow that every whole axis is more than three quarters unused, steps of 1, 2, 5 and 10 are weighed, and no longer one, even when the labels are crowded. So 4.9 to 5.1 in 20 pixels gets 4, 6, and 1000.3 to 1000.4 is crowded with 1000, 1001. A logarithmic axis keeps its usual limit too, of four decades between ticks for each decade that the data touches.
+- When every axis that's weighed for a whole logarithmic chart is more than three quarters unused, the fewest overlaps come first, then the least unused, and then the usual weights. So 1000.4 to 1000.5 gets 1000, 1001. That doesn't apply to flat data, and included values and a group's members count as data.
 - A whole logarithmic chart is a bad row if the lowest of min and its included values is above 0 and below 1. If min is 0 or less, it's refused.
 - A chart with included values gets the axis that it would if min and max were stretched to take them in. Zero is never added unasked, so a bar chart has to include it.
 - An included value is read as min is. One that can't be read makes a bad row, and so does zero or less on a logarithmic scale, even if the data would be refused. Tabs and line breaks separate the values as spaces do, but a no-break space doesn't.

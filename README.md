@@ -76,7 +76,7 @@ The proofs cover choosing an axis and comparing two, in runs that finish. They d
 ## What's only tested
 - Splitting the CSV into cells, dropping the spaces around them, finding its columns, reading the scale, the width, `whole` and the group's name, which rows are accepted, and the order and wording of the bad ones.
 - That included values and groups give the very axis that one stretched chart would get, and so that it doesn't depend on the order of the rows or on `--changed`.
-- That a whole chart gets the best whole axis, that one that's already whole stays, and that a chart that asks for nothing isn't affected by the others.
+- That a whole chart gets the best whole axis, including the shortest for very narrow logarithmic data, that one that's already whole stays, and that a chart that asks for nothing isn't affected by the others.
 - That a short label has no exponent and no zeros at the end of a fraction, and that axes are weighed by the labels that they'd show.
 - Reading `--short` from the command line, that reports without it are as they were, and that it leaves the old axis, its faults, the `data` line and the bad rows alone.
 - Rounding each chart's values to floats, giving them to the C module, and turning its floats into decimals.
@@ -92,7 +92,7 @@ Five scripts check what the built program prints, using Python's exact fractions
 - test/rules.py checks the ticks, both drawings, the old axis's faults and the change, for over 30,000 charts.
 - test/spacing.py measures the labels of 20,000 charts, and tries the other allowed axes for each crowded one.
 - test/choice.py rates every allowed axis for about 5,000 charts, most of them made to be at the limit for spacing or for wasted room.
-- test/needs.py checks `whole`, `include` and `group` against a plain model, for about 10,000 charts.
-- test/short.py checks `--short` against a plain model and the usual report, for about 6,000 charts, most of them near one of its limits.
+- test/needs.py checks `whole`, `include` and `group` against a plain model, for about 12,000 charts.
+- test/short.py checks `--short` against a plain model and the usual report, for about 7,000 charts, most of them near one of its limits.
 
 test/large.py checks that 100,000 charts take about as long with groups as without.

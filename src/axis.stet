@@ -52,10 +52,11 @@ fn Axis.new(take ticks: List<Number>, style: Style, is_crowded: Bool) -> Axis {
   Axis { ticks, labels: written, is_crowded }
 }
 
-type Rating { is_wasteful: Bool, overlaps: Int, cost: F64 }
+// `shorter_axes` counts the proposals that leave less unused, where that comes before the cost.
+type Rating { is_wasteful: Bool, overlaps: Int, shorter_axes: Int = 0, cost: F64 }
 
 // The lowest is the best.
-fn Rating.rank(self) -> (Bool, Int, F64) { (@is_wasteful, @overlaps, @cost) }
+fn Rating.rank(self) -> (Bool, Int, Int, F64) { (@is_wasteful, @overlaps, @shorter_axes, @cost) }
 
 // Counts the neighboring labels that are too close, when each is centered on its tick.
 fn count_overlaps(ticks: [Number], written: [Text], scale: Scale, width: Width) -> Int {
@@ -122,7 +123,19 @@ pub fn choose(
     :log => fail NotPositive {}
   }
 
-  ratings = proposals.map(proposal => rate(proposal, scale, data, width, style))
+  var ratings = proposals.map(proposal => rate(proposal, scale, data, width, style))
+
+  // Nearly empty axes cost about the same for their waste, so a whole decade would win as roundest.
+  if is_whole
+      and scale is :log
+      and not data.is_flat()
+      and ratings.all(rating => rating.is_wasteful) {
+    ends = proposals.map(proposal => Range.of_ticks(proposal.ticks))
+    for i, own in ends {
+      ratings[i].shorter_axes = ends.count(other => other.has_fewer_decades(own))
+    }
+  }
+
   best = ratings.find_min_by(rating => rating.rank()) else panic("every range has a proposal")
   Axis(proposals[best].ticks, style, ratings[best].overlaps > 0)
 }

@@ -120,6 +120,17 @@ test "a crowded axis that's already whole stays, though 5 and 6 would fit" {
   expect chosen_whole(:log, "5.37", "5.37", 14) == "1 10"
 }
 
+test "among whole axes that are mostly unused, the fewest overlaps come before the shortest" {
+  expect chosen_whole(:log, "40.4", "40.5", 20) == "40 41"
+  expect chosen_whole(:log, "40.4", "40.5", 19) == "1 100"
+  expect chosen_whole(:log, "40.4", "40.5", 1) == "40 41"
+}
+
+test "those that leave as much unused are weighed as usual" {
+  expect chosen_whole(:log, "40.95", "41.05", 400) == "40 41 42"
+  expect chosen_whole(:log, "40.95", "41.05", 25) == "40 42"
+}
+
 type Zeros = Int where 0 <= it <= 40
 type Hundredths = Int where 0 <= it <= 99
 

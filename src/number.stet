@@ -186,6 +186,10 @@ pub fn Number.times(self, count: Integer) -> Number {
   Number { coefficient: @coefficient.mul(count), exponent: @exponent }
 }
 
+pub fn Number.product(self, other: Number) -> Number {
+  Number { coefficient: @coefficient.mul(other.coefficient), exponent: @exponent + other.exponent }
+}
+
 // Returns the largest count of steps that doesn't go above this number.
 pub fn Number.steps_below(self, step: Number) -> Integer {
   require step.is_positive()

@@ -33,5 +33,6 @@ test "arithmetic agrees with whole numbers" (a: i16, a_places: Places, b: i16, b
   (whole_x, whole_y) = (ten_thousandths(a, a_places), ten_thousandths(b, b_places))
   expect x.compare(y) == (whole_x - whole_y).sign()
   expect x.minus(y).compare(Number(whole_x - whole_y, -4)) == 0
+  expect x.product(y).compare(Number(whole_x * whole_y, -8)) == 0
   expect x.ratio(y) == if b == 0 { none } else { F64(whole_x) / F64(whole_y) }
 }
