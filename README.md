@@ -78,7 +78,7 @@ The proofs cover choosing an axis and comparing two, in runs that finish. They d
 - That included values and groups give the very axis that one stretched chart would get, and so that it doesn't depend on the order of the rows or on `--changed`.
 - That a whole chart gets the best whole axis, including the shortest for very narrow logarithmic data, that one that's already whole stays, and that a chart that asks for nothing isn't affected by the others.
 - That a short label has no exponent and no zeros at the end of a fraction, and that axes are weighed by the labels that they'd show.
-- Reading `--short` from the command line, that reports without it are as they were, and that it leaves the old axis, its faults, the `data` line and the bad rows alone.
+- Reading `--short` from the command line, that an axis without letters has just the usual labels for its ticks, and that it leaves the old axis, its faults, the `data` line and the bad rows alone.
 - Rounding each chart's values to floats, giving them to the C module, and turning its floats into decimals.
 - Finding a misplaced label or data that runs off the scale on a logarithmic old axis, where distances use floats.
 - Printing the report, including that each label is drawn under its own tick.

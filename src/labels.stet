@@ -37,7 +37,8 @@ spec fn is_over_three_digits(label: [u8]) -> Bool {
   power_of_letter(label) != 0 and label.count(c => '0' <= c <= '9') > 3
 }
 
-// Whether short labels that need more than three digits are no longer than the usual ones.
+// If one of these short labels needs more than three digits, none may be longer than the longest
+// usual one.
 spec fn earn_their_digits(short: [Text], usual: [Text]) -> Bool {
   if any label in short { is_over_three_digits(label) } {
     every label in short {
