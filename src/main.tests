@@ -3,12 +3,20 @@ import server/scenarios { CommandResult, run_command, start_command }
 
 const header = "name,scale,min,max,width\n"
 
-fn with_tool(scene: fn()) {
+// Runs a scene on a machine that has one saved chart, in in.csv.
+fn with_saved_chart(scene: fn()) {
   scenarios.run(main, autostart: false, files: [("in.csv", "{header}cpu,linear,0,97,400\n")], scene)
 }
 
+// Runs the command once, on a machine of its own.
+pub fn run_tool(arguments: Str, input: [u8] = []) -> CommandResult {
+  var result = CommandResult {}
+  scenarios.run(main, autostart: false, () => { result = run_command(arguments, input) })
+  result
+}
+
 test "charts come from a file or standard input" with scenarios {
-  with_tool(() => {
+  with_saved_chart(() => {
     from_file = run_command("--brief in.csv")
     expect from_file == CommandResult {
       stdout: "cpu: same (nothing changes)\n0 of 1 chart would look different\n",
@@ -20,58 +28,50 @@ test "charts come from a file or standard input" with scenarios {
 }
 
 test "--changed leaves out the charts that stay the same, but counts them" with scenarios {
-  with_tool(() => {
-    input = "{header}cpu,linear,0,97,400\nload,linear,1,1.5,400\n"
-    expect run_command("--changed", input: input).stdout == """
-      load: fixed (data runs off the top)
-        data    1 to 1.5, linear, 400 px
-        old     #############################################################>>
-                +--------------+--------------+--------------+--------------+
-               1.0            1.1            1.2            1.3            1.4
-        new     #############################################################
-                +-----------+-----------+-----------+-----------+-----------+
-               1.0         1.1         1.2         1.3         1.4         1.5
+  input = "{header}cpu,linear,0,97,400\nload,linear,1,1.5,400\n"
+  expect run_tool("--changed", input).stdout == """
+    load: fixed (data runs off the top)
+      data    1 to 1.5, linear, 400 px
+      old     #############################################################>>
+              +--------------+--------------+--------------+--------------+
+             1.0            1.1            1.2            1.3            1.4
+      new     #############################################################
+              +-----------+-----------+-----------+-----------+-----------+
+             1.0         1.1         1.2         1.3         1.4         1.5
 
-      1 of 2 charts would look different: 1 fixed
+    1 of 2 charts would look different: 1 fixed
 
-      """
-  })
+    """
 }
 
 test "a refused axis exits with 1" with scenarios {
-  with_tool(() => {
-    expect run_command("--brief", input: "{header}queue,log,0,10,\n") == CommandResult {
-      exit_code: 1,
-      stdout: "queue: refused (a logarithmic axis can't show zero or a negative value)\n"
-        + "1 of 1 chart would look different: 1 refused\n",
-    }
-  })
+  expect run_tool("--brief", "{header}queue,log,0,10,\n") == CommandResult {
+    exit_code: 1,
+    stdout: "queue: refused (a logarithmic axis can't show zero or a negative value)\n"
+      + "1 of 1 chart would look different: 1 refused\n",
+  }
 }
 
 test "a bad row exits with 2, after the others are reported" with scenarios {
-  with_tool(() => {
-    result = run_command("", input: "{header}a,log,2,1,\nqueue,log,0,10,\n")
-    expect result.exit_code == 2 and result.stderr == "ticks: line 2: min is above max\n"
-    expect result.stdout.starts_with("queue: refused")
-    expect result.stdout.ends_with("1 refused; 1 row couldn't be read\n")
-  })
+  result = run_tool("", "{header}a,log,2,1,\nqueue,log,0,10,\n")
+  expect result.exit_code == 2 and result.stderr == "ticks: line 2: min is above max\n"
+  expect result.stdout.starts_with("queue: refused")
+  expect result.stdout.ends_with("1 refused; 1 row couldn't be read\n")
 }
 
 test "input that can't be read exits with 2" with scenarios {
-  with_tool(() => {
-    expect run_command("x")
-      == CommandResult { exit_code: 2, stderr: "ticks: \"x\": no such file or folder\n" }
-    expect run_command("", input: [0xff])
-      == CommandResult { exit_code: 2, stderr: "ticks: the input isn't UTF-8\n" }
-    expect run_command("", input: "name,min,max\n")
-      == CommandResult { exit_code: 2, stderr: "ticks: there's no scale column\n" }
-    expect run_command("", input: "{header}\"a")
-      == CommandResult { exit_code: 2, stderr: "ticks: line 2: a quote isn't closed\n" }
-  })
+  expect run_tool("x")
+    == CommandResult { exit_code: 2, stderr: "ticks: \"x\": no such file or folder\n" }
+  expect run_tool("", [0xff])
+    == CommandResult { exit_code: 2, stderr: "ticks: the input isn't UTF-8\n" }
+  expect run_tool("", "name,min,max\n")
+    == CommandResult { exit_code: 2, stderr: "ticks: there's no scale column\n" }
+  expect run_tool("", "{header}\"a")
+    == CommandResult { exit_code: 2, stderr: "ticks: line 2: a quote isn't closed\n" }
 }
 
 test "a reader that goes away ends the tool with 141" with scenarios {
-  with_tool(() => {
+  with_saved_chart(() => {
     process = start_command("in.csv")
     process.close_output()
     expect process.wait_for_exit(1m) == 141
@@ -119,9 +119,7 @@ test "an axis reaches the included values, and the bars show only the data" with
 
     """
 
-  with_tool(() => {
-    expect run_command("", input: input) == CommandResult { stdout }
-  })
+  expect run_tool("", input) == CommandResult { stdout }
 }
 
 test "a whole chart has whole ticks" with scenarios {
@@ -175,9 +173,7 @@ test "a whole chart has whole ticks" with scenarios {
 
     """
 
-  with_tool(() => {
-    expect run_command("", input: input) == CommandResult { stdout }
-  })
+  expect run_tool("", input) == CommandResult { stdout }
 }
 
 test "a whole logarithmic axis starts at 1 or above" with scenarios {
@@ -219,9 +215,7 @@ test "a whole logarithmic axis starts at 1 or above" with scenarios {
 
     """
 
-  with_tool(() => {
-    expect run_command("", input: input) == CommandResult { exit_code: 2, stdout, stderr }
-  })
+  expect run_tool("", input) == CommandResult { exit_code: 2, stdout, stderr }
 }
 
 test "the members of a group share an axis, and stay in the file's order" with scenarios {
@@ -265,9 +259,7 @@ test "the members of a group share an axis, and stay in the file's order" with s
 
     """
 
-  with_tool(() => {
-    expect run_command("", input: input) == CommandResult { stdout }
-  })
+  expect run_tool("", input) == CommandResult { stdout }
 }
 
 test "a refused chart isn't a member of its group" with scenarios {
@@ -300,9 +292,7 @@ test "a refused chart isn't a member of its group" with scenarios {
 
     """
 
-  with_tool(() => {
-    expect run_command("--changed", input: input) == CommandResult { exit_code: 1, stdout }
-  })
+  expect run_tool("--changed", input) == CommandResult { exit_code: 1, stdout }
 }
 
 test "only the narrow member is crowded" with scenarios {
@@ -320,9 +310,7 @@ test "only the narrow member is crowded" with scenarios {
 
     """
 
-  with_tool(() => {
-    expect run_command("--brief", input: input) == CommandResult { stdout }
-  })
+  expect run_tool("--brief", input) == CommandResult { stdout }
 }
 
 test "each member of a mixed group is a bad row" with scenarios {
@@ -358,31 +346,25 @@ test "each member of a mixed group is a bad row" with scenarios {
 
     """
 
-  with_tool(() => {
-    expect run_command("--brief", input: input) == CommandResult { exit_code: 2, stdout, stderr }
-  })
+  expect run_tool("--brief", input) == CommandResult { exit_code: 2, stdout, stderr }
 }
 
 test "whole, include and group can each only be there once" with scenarios {
   twice = each("group,Group", "whole, WHOLE", "include,include")
-  with_tool(() => {
-    expect run_command("", input: "name,scale,min,max,{twice}\nA,linear,0,10,x,y\n")
-      == CommandResult { exit_code: 2, stderr: "ticks: line 1: two columns have the same name\n" }
-  })
+  expect run_tool("", "name,scale,min,max,{twice}\nA,linear,0,10,x,y\n")
+    == CommandResult { exit_code: 2, stderr: "ticks: line 1: two columns have the same name\n" }
 }
 
 test "a group's name is shown as a chart's is, in messages too" with scenarios {
   long = "é ".repeat(600)
   (name, shown) = ("\"{long}\"\"\\\n\t\u{1b}[1m\"", "{long}\"\\\u{fffd}\u{fffd}\u{fffd}[1m")
   input = "name,scale,min,max,group\n{name},linear,1,2,{name}\n"
-  with_tool(() => {
-    lines = run_command("", input: input).stdout.lines()
-    expect lines[0].starts_with("{shown}: ") and lines[1].ends_with("px, group {shown}")
+  lines = run_tool("", input).stdout.lines()
+  expect lines[0].starts_with("{shown}: ") and lines[1].ends_with("px, group {shown}")
 
-    message = "group {shown}: its charts differ in scale or in being whole"
-    expect run_command("", input: "{input}b,log,1,2,{name}\n").stderr
-      == "ticks: line 2: {message}\nticks: line 5: {message}\n"
-  })
+  message = "group {shown}: its charts differ in scale or in being whole"
+  expect run_tool("", "{input}b,log,1,2,{name}\n").stderr
+    == "ticks: line 2: {message}\nticks: line 5: {message}\n"
 }
 
 test "--short writes thousands, millions and billions with a letter" with scenarios {
@@ -436,9 +418,7 @@ test "--short writes thousands, millions and billions with a letter" with scenar
 
     """
 
-  with_tool(() => {
-    expect run_command("--short", input: input) == CommandResult { stdout }
-  })
+  expect run_tool("--short", input) == CommandResult { stdout }
 }
 
 test "--short needs a tick of 10,000 or more, so years are left alone" with scenarios {
@@ -492,9 +472,7 @@ test "--short needs a tick of 10,000 or more, so years are left alone" with scen
 
     """
 
-  with_tool(() => {
-    expect run_command("--short", input: input) == CommandResult { stdout }
-  })
+  expect run_tool("--short", input) == CommandResult { stdout }
 }
 
 test "--short works on a logarithmic axis that has no tick below 0.001" with scenarios {
@@ -547,9 +525,7 @@ test "--short works on a logarithmic axis that has no tick below 0.001" with sce
 
     """
 
-  with_tool(() => {
-    expect run_command("--short", input: input) == CommandResult { exit_code: 1, stdout }
-  })
+  expect run_tool("--short", input) == CommandResult { exit_code: 1, stdout }
 }
 
 test "--short goes up to trillions, and stops at 1e15" with scenarios {
@@ -593,9 +569,7 @@ test "--short goes up to trillions, and stops at 1e15" with scenarios {
 
     """
 
-  with_tool(() => {
-    expect run_command("--short", input: input) == CommandResult { stdout }
-  })
+  expect run_tool("--short", input) == CommandResult { stdout }
 }
 
 test "--short weighs each axis, and its crowding, by its short labels" with scenarios {
@@ -639,9 +613,7 @@ test "--short weighs each axis, and its crowding, by its short labels" with scen
 
     """
 
-  with_tool(() => {
-    expect run_command("--short", input: input) == CommandResult { stdout }
-  })
+  expect run_tool("--short", input) == CommandResult { stdout }
 }
 
 test "--short labels the axis that a group shares" with scenarios {
@@ -675,9 +647,7 @@ test "--short labels the axis that a group shares" with scenarios {
 
     """
 
-  with_tool(() => {
-    expect run_command("--short", input: input) == CommandResult { stdout }
-  })
+  expect run_tool("--short", input) == CommandResult { stdout }
 }
 
 test "--short works with --changed and --brief" with scenarios {
@@ -698,9 +668,7 @@ test "--short works with --changed and --brief" with scenarios {
 
     """
 
-  with_tool(() => {
-    expect run_command("--changed --short --brief", input: input) == CommandResult { stdout }
-  })
+  expect run_tool("--changed --short --brief", input) == CommandResult { stdout }
 }
 
 test "without --short, big numbers keep their usual labels" with scenarios {
@@ -734,9 +702,7 @@ test "without --short, big numbers keep their usual labels" with scenarios {
 
     """
 
-  with_tool(() => {
-    expect run_command("", input: input) == CommandResult { stdout }
-  })
+  expect run_tool("", input) == CommandResult { stdout }
 }
 
 test "--short doesn't let the input use its letters" with scenarios {
@@ -748,11 +714,9 @@ test "--short doesn't let the input use its letters" with scenarios {
 
     """
 
-  with_tool(() => {
-    result = run_command("--short", input: input)
-    expect result.stdout == "0 of 0 charts would look different; 3 rows couldn't be read\n"
-    expect result == run_command("", input: input)
-  })
+  result = run_tool("--short", input)
+  expect result.stdout == "0 of 0 charts would look different; 3 rows couldn't be read\n"
+  expect result == run_tool("", input)
 }
 
 test "any white space is dropped from the ends of cells and headings" with scenarios {
@@ -806,9 +770,7 @@ test "any white space is dropped from the ends of cells and headings" with scena
 
     """
 
-  with_tool(() => {
-    expect run_command("", input: input) == CommandResult { stdout }
-  })
+  expect run_tool("", input) == CommandResult { stdout }
 }
 
 test "a no-break space between other characters stays" with scenarios {
@@ -830,9 +792,7 @@ test "a no-break space between other characters stays" with scenarios {
     """
 
   stderr = "ticks: line 4: include has to be decimal numbers within the range of a double, with spaces between\n"
-  with_tool(() => {
-    expect run_command("--brief", input: input) == CommandResult { exit_code: 2, stdout, stderr }
-  })
+  expect run_tool("--brief", input) == CommandResult { exit_code: 2, stdout, stderr }
 }
 
 test "a quote is an ordinary character in a cell that doesn't begin with one" with scenarios {
@@ -878,9 +838,7 @@ test "a quote is an ordinary character in a cell that doesn't begin with one" wi
     """
 
   stderr = "ticks: line 4: max has to be a decimal number that's within the range of a double\n"
-  with_tool(() => {
-    expect run_command("", input: input) == CommandResult { exit_code: 2, stdout, stderr }
-  })
+  expect run_tool("", input) == CommandResult { exit_code: 2, stdout, stderr }
 }
 
 test "text after a closing quote still stops the run" with scenarios {
@@ -892,9 +850,7 @@ test "text after a closing quote still stops the run" with scenarios {
     """
 
   stderr = "ticks: line 3: there's text after a cell's closing quote\n"
-  with_tool(() => {
-    expect run_command("", input: input) == CommandResult { exit_code: 2, stderr }
-  })
+  expect run_tool("", input) == CommandResult { exit_code: 2, stderr }
 }
 
 test "a width is read as min is, and has to be exactly whole" with scenarios {
@@ -952,9 +908,7 @@ test "a width is read as min is, and has to be exactly whole" with scenarios {
 
     """
 
-  with_tool(() => {
-    expect run_command("", input: input) == CommandResult { exit_code: 2, stdout, stderr }
-  })
+  expect run_tool("", input) == CommandResult { exit_code: 2, stdout, stderr }
 }
 
 test "--short keeps the usual labels if more than three digits would make them longer"
@@ -1029,9 +983,7 @@ test "--short keeps the usual labels if more than three digits would make them l
 
     """
 
-  with_tool(() => {
-    expect run_command("--short", input: input) == CommandResult { stdout }
-  })
+  expect run_tool("--short", input) == CommandResult { stdout }
 }
 
 test "a narrow whole logarithmic chart gets the axis that leaves the least unused" with scenarios {
@@ -1085,9 +1037,7 @@ test "a narrow whole logarithmic chart gets the axis that leaves the least unuse
 
     """
 
-  with_tool(() => {
-    expect run_command("", input: input) == CommandResult { stdout }
-  })
+  expect run_tool("", input) == CommandResult { stdout }
 }
 
 test "a group of flat charts at different values gets the shortest whole axis too" with scenarios {
@@ -1121,7 +1071,5 @@ test "a group of flat charts at different values gets the shortest whole axis to
 
     """
 
-  with_tool(() => {
-    expect run_command("--short", input: input) == CommandResult { stdout }
-  })
+  expect run_tool("--short", input) == CommandResult { stdout }
 }
