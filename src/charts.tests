@@ -222,7 +222,7 @@ test "a quote in a number makes a bad row" {
   expect mistake_in("a,linear,0,1,0 {cell}", "include") == :bad_include
 }
 
-test "text after a closing quote is still malformed, and lines are counted as written" {
+test "text after a closing quote is malformed, and lines are counted as written" {
   expect read(
     "name,scale,min,max\n \"a\nb\" ,log,1,2\n{each(`"a" b`, `"a" "b"`, "\u{a0}\"a\"\u{a0}b")},log,1,2\n"
   ) fails csv.ParseError { line: 4, .. }
