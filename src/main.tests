@@ -3,29 +3,25 @@
 import server/scenarios { CommandResult, run_command, start_command }
 
 const header = "name,scale,min,max,width\n"
-
-// Runs a scene on a machine that has one saved chart, in in.csv.
-fn with_saved_chart(scene: fn()) {
-  scenarios.run(main, autostart: false, files: [("in.csv", "{header}cpu,linear,0,97,400\n")], scene)
-}
+const one_chart = header + "cpu,linear,0,97,400\n"
 
 // Runs the command once, on a machine of its own.
-pub fn run_tool(arguments: Str, input: [u8] = []) -> CommandResult {
+pub fn run_tool(arguments: Str, input: [u8] = [], files: [(Str, [u8])] = []) -> CommandResult {
   var result = CommandResult {}
-  scenarios.run(main, autostart: false, () => { result = run_command(arguments, input) })
+  scenarios.run(main, autostart: false, files: files, () => {
+    result = run_command(arguments, input)
+  })
+
   result
 }
 
 test "charts come from a file or standard input" with scenarios {
-  with_saved_chart(() => {
-    from_file = run_command("--brief in.csv")
-    expect from_file == CommandResult {
-      stdout: "cpu: same (nothing changes)\n0 of 1 chart would look different\n",
-    }
+  from_file = run_tool("--brief in.csv", files: [("in.csv", one_chart)])
+  expect from_file
+    == CommandResult { stdout: "cpu: same (nothing changes)\n0 of 1 chart would look different\n" }
 
-    expect run_command("--brief", input: "{header}cpu,linear,0,97,400\n") == from_file
-    expect run_command("--brief -", input: "{header}cpu,linear,0,97,400\n") == from_file
-  })
+  expect run_tool("--brief", one_chart) == from_file
+  expect run_tool("--brief -", one_chart) == from_file
 }
 
 test "--changed leaves out the charts that stay the same, but counts them" with scenarios {
@@ -72,7 +68,7 @@ test "input that can't be read exits with 2" with scenarios {
 }
 
 test "a reader that goes away ends the tool with 141" with scenarios {
-  with_saved_chart(() => {
+  scenarios.run(main, autostart: false, files: [("in.csv", one_chart)], () => {
     process = start_command("in.csv")
     process.close_output()
     expect process.wait_for_exit(1m) == 141

@@ -199,3 +199,70 @@ test "a width is read as min is, and has to be exactly whole" with scenarios {
 
   expect run_tool("", input) == CommandResult { exit_code: 2, stdout, stderr }
 }
+
+test "a byte-order mark, CR LF, empty lines and unused columns make no difference" with scenarios {
+  input = """
+    \u{feff}\u{a0}"Max"\u{a0},Note,MIN,note,Scale,Name\r
+    97,x,0,y,LINEAR,\u{a0}"CPU, all"\u{2009}\r
+    1.5\r,,1,,linear,Load\r
+    \r
+    9e4,,+1,,Log," Requests "\r
+
+    """
+
+  stdout = """
+    CPU, all: same (nothing changes)
+    Load: fixed (data runs off the top)
+    Requests: same (nothing changes)
+    1 of 3 charts would look different: 1 fixed
+
+    """
+
+  expect run_tool("--brief -", input) == CommandResult { stdout }
+}
+
+test "bad rows are named by their lines as written, and the other rows are compared"
+    with scenarios {
+  input = """
+    name,scale,min,max
+
+    "Two
+    lines",linear,0,97
+    Pie,pie,0,1
+    Queue,log,-5,10
+    Huge,linear,0,1e309
+    Tiny,linear,1e-400,1
+    Backward,linear,1.00000000000000000001,1
+
+    """
+
+  stdout = """
+    Two\u{fffd}lines: same (nothing changes)
+    Queue: refused (a logarithmic axis can't show zero or a negative value)
+    1 of 2 charts would look different: 1 refused; 4 rows couldn't be read
+
+    """
+
+  stderr = """
+    ticks: line 5: the scale has to be linear or log
+    ticks: line 7: max has to be a decimal number that's within the range of a double
+    ticks: line 8: min has to be a decimal number that's within the range of a double
+    ticks: line 9: min is above max
+
+    """
+
+  expect run_tool("--brief", input) == CommandResult { exit_code: 2, stdout, stderr }
+}
+
+test "a line of only spaces stops the run" with scenarios {
+  input = """
+    name,scale,min,max
+    CPU,linear,0,97
+     \u{a0}
+    Load,linear,1,1.5
+
+    """
+
+  stderr = "ticks: line 3: a row has a different number of cells than the header\n"
+  expect run_tool("", input) == CommandResult { exit_code: 2, stderr }
+}
