@@ -1,9 +1,10 @@
 // Gives each chart its new axis, which the members of a group share.
 import ./axis { Axis }
-import ./charts { BadRow, Chart, Saved }
+import ./charts { Chart }
 import ./labels { Style, have_the_letters_of }
 import ./linear
 import ./number { Number, are_whole }
+import ./reading { BadRow, Saved }
 import ./scale { Range, includes_what_is_covered }
 
 // What every chart is promised of its new ticks, whether or not it shares them.

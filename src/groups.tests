@@ -1,7 +1,7 @@
-import ./charts
+import ./reading
 
 fn grouped(rows: [Str], style: Style = :usual) -> Grouped {
-  Grouped.of(charts.read("name,scale,min,max,width,whole,include,group\n{rows.join("\n")}"), style)
+  Grouped.of(reading.read("name,scale,min,max,width,whole,include,group\n{rows.join("\n")}"), style)
 }
 
 // Returns a line for each chart, with its name and its new labels.

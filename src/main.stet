@@ -6,8 +6,8 @@ import csv
 import io
 import system
 import ./changes { Change }
-import ./charts
 import ./groups { Grouped }
+import ./reading
 import ./report
 
 const exit_refused: u8 = 1
@@ -29,15 +29,15 @@ Options is cli.Cli { file as "FILE" }
 
 type BadInput { message: Text }
 
-fn read_charts(file: cli.FileOrDash?) -> charts.Saved {
+fn read_charts(file: cli.FileOrDash?) -> reading.Saved {
   bytes = io.reader_or_stdin(file?.path()).read_all() catch e { fail BadInput { message: "{e}" } }
   text = bytes.utf8() else fail BadInput { message: "the input isn't UTF-8" }
-  charts.read(text) catch e {
+  reading.read(text) catch e {
     fail match e {
       csv.ParseError(problem) => BadInput {
         message: "line {problem.line}: {problem.kind.message()}",
       }
-      charts.MissingColumn(column) => BadInput { message: "there's no {column.name} column" }
+      reading.MissingColumn(column) => BadInput { message: "there's no {column.name} column" }
     }
   }
 }

@@ -1,9 +1,10 @@
 // Words the report.
 import printf
 import ./changes { Change, Comparison }
-import ./charts { BadRow, Chart }
+import ./charts { Chart }
 import ./drawing
 import ./labels
+import ./reading { BadRow }
 
 // Says why a row was set aside.
 pub fn complaint(row: BadRow) -> Text {

@@ -12,7 +12,7 @@ test "a headline warns of crowded labels" {
 }
 
 test "a name can't add lines to the report" {
-  odd = charts.read("name,scale,min,max\n\"a\nb\u{1b}\",linear,0,97").charts[0]
+  odd = reading.read("name,scale,min,max\n\"a\nb\u{1b}\",linear,0,97").charts[0]
   expect headline(odd, compared(odd)) == "a\u{fffd}b\u{fffd}: same (nothing changes)\n"
 }
 

@@ -3,6 +3,7 @@ import ./changes { Comparison }
 import ./charts { Chart }
 import ./groups { Grouped }
 import ./number { Number }
+import ./reading
 import ./scale { Range }
 
 pub fn exact(text: Str) -> Number { Number.read(text) else panic("a sample is a number") }
@@ -27,11 +28,11 @@ pub fn Sample.range(self) -> Range {
 pub fn chart(row: Str, more_columns: [Str] = []) -> Chart {
   var header = "name,scale,min,max,width"
   for column in more_columns { header.add(",{column}") }
-  saved = charts.read("{header}\nsample,{row}") catch _ { panic("a sample is CSV") }
+  saved = reading.read("{header}\nsample,{row}") catch _ { panic("a sample is CSV") }
   saved.charts[0]
 }
 
 // Compares a chart's axes, as if it were alone in its file.
 pub fn compared(alone: Chart) -> Comparison {
-  changes.compare(alone, Grouped.of(charts.Saved { charts: [alone], bad_rows: [] }).axis_of(0))
+  changes.compare(alone, Grouped.of(reading.Saved { charts: [alone], bad_rows: [] }).axis_of(0))
 }
