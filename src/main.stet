@@ -5,6 +5,7 @@ import cli
 import csv
 import io
 import system
+import ./cells
 import ./changes { Change }
 import ./groups { Grouped }
 import ./reading
@@ -37,7 +38,7 @@ fn read_charts(file: cli.FileOrDash?) -> reading.Saved {
       csv.ParseError(problem) => BadInput {
         message: "line {problem.line}: {problem.kind.message()}",
       }
-      reading.MissingColumn(column) => BadInput { message: "there's no {column.name} column" }
+      cells.MissingColumn(column) => BadInput { message: "there's no {column.name} column" }
     }
   }
 }

@@ -1,5 +1,5 @@
-// Drops the white space around the cells of CSV text. The csv library only looks for a cell's
-// opening quote after spaces and tabs, and Unicode has many other kinds.
+// Drops the white space around the cells of CSV text. The csv library can only drop spaces and tabs
+// from around a quoted cell, and Unicode has many other kinds.
 import unicode
 
 const byte_order_mark = "\u{feff}"

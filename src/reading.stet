@@ -1,11 +1,10 @@
 // Reads saved charts from CSV, and sets aside the rows that have a mistake.
 import csv
-import unicode
+import ./cells { Columns, MissingColumn, cell }
 import ./charts { Chart, Included, rounds_to }
 import ./legacy { Width }
 import ./number { Number }
 import ./numerals { denotes }
-import ./padding
 import ./scale { Range, Scale }
 
 const default_width: Width = 400
@@ -26,7 +25,6 @@ pub table Mistake      | message: Str {
 // `group` is only there if the mistake is the group's.
 pub data BadRow { line: Int, mistake: Mistake, group: Text? = none }
 pub data Saved { charts: List<Chart>, bad_rows: List<BadRow> }
-pub data MissingColumn { name: Text }
 
 // A number that overflows a double, or vanishes in one, can't be in a chart that the C module drew.
 // Refusing it also keeps a few bytes such as 1e999999999 from standing for a billion digits.
@@ -58,14 +56,14 @@ spec fn lists(words: [Str], included: [Included]) -> Bool {
   included.size == words.size and every i in 0..words.size { denotes(words[i], included[i].value) }
 }
 
-fn read_included(cell: Str, scale: Scale) -> List<Included> {
-  claim if succeeds { lists(cell.words().list(), result) }
+fn read_included(text: Str, scale: Scale) -> List<Included> {
+  claim if succeeds { lists(text.words().list(), result) }
   claim if succeeds and scale is :log {
     every point in result { point.value.is_positive() }
   }
 
   var included = List<Included>()
-  for written in cell.words().list() {
+  for written in text.words().list() {
     (value, _) = read_value(written) else fail Mistake.bad_include
     if scale is :log and not value.is_positive() { fail Mistake.include_not_positive }
     included.push(Included { written, value })
@@ -74,73 +72,27 @@ fn read_included(cell: Str, scale: Scale) -> List<Included> {
   included
 }
 
-// Where each of a chart's cells is in a row.
-data Columns {
-  name: Size,
-  scale: Size,
-  min: Size,
-  max: Size,
-  width: Size?,
-  whole: Size?,
-  include: Size?,
-  group: Size?,
-}
-
-// Only a column that's looked for has to have a name of its own.
-fn find_column(header: csv.Reader, name: Str) -> Size? {
-  names = header.row.map(heading => unicode.trim(heading).lower_ascii())
-  if names.count(other => other == name) > 1 {
-    fail csv.ParseError { line: header.line, kind: :duplicate_column }
-  }
-
-  names.find(name)
-}
-
-fn required_column(header: csv.Reader, name: Str) -> Size {
-  find_column(header, name) else fail MissingColumn { name }
-}
-
-fn Columns.of(header: csv.Reader) -> Columns {
-  Columns {
-    name: required_column(header, "name"),
-    scale: required_column(header, "scale"),
-    min: required_column(header, "min"),
-    max: required_column(header, "max"),
-    width: find_column(header, "width"),
-    whole: find_column(header, "whole"),
-    include: find_column(header, "include"),
-    group: find_column(header, "group"),
-  }
-}
-
-// A column that's left out is read as an empty cell.
-fn optional_cell(row: [Text], column: Size?) -> Str {
-  if column is some(at) { unicode.trim(row[at]) } else { "" }
-}
-
 fn read_chart(row: [Text], columns: Columns, line: Int) -> Chart {
-  claim if succeeds { denotes(unicode.trim(row[columns.min]), result.data.low) }
-  claim if succeeds { denotes(unicode.trim(row[columns.max]), result.data.high) }
-  claim if succeeds and columns.include is some(at) {
-    lists(unicode.trim(row[at]).words().list(), result.included)
+  claim if succeeds { denotes(cell(row, columns.min), result.data.low) }
+  claim if succeeds { denotes(cell(row, columns.max), result.data.high) }
+  claim if succeeds {
+    lists(cell(row, columns.include).words().list(), result.included)
   }
 
-  scale =
-    Scale.from_name(unicode.trim(row[columns.scale]).lower_ascii()) else fail Mistake.bad_scale
-  (low, low_float) = read_value(unicode.trim(row[columns.min])) else fail Mistake.bad_min
-  (high, high_float) = read_value(unicode.trim(row[columns.max])) else fail Mistake.bad_max
+  scale = Scale.from_name(cell(row, columns.scale).lower_ascii()) else fail Mistake.bad_scale
+  (low, low_float) = read_value(cell(row, columns.min)) else fail Mistake.bad_min
+  (high, high_float) = read_value(cell(row, columns.max)) else fail Mistake.bad_max
   if low.compare(high) > 0 { fail Mistake.reversed }
   chart = Chart(
     line,
-    name: unicode.trim(row[columns.name]),
+    name: cell(row, columns.name),
     scale: scale,
     data: Range { low, high },
     floats: (low_float, high_float),
-    width: read_width(optional_cell(row, columns.width)) else fail Mistake.bad_width,
-    is_whole: read_whole(optional_cell(row, columns.whole).lower_ascii())
-      else fail Mistake.bad_whole,
-    included: read_included(optional_cell(row, columns.include), scale),
-    group: optional_cell(row, columns.group),
+    width: read_width(cell(row, columns.width)) else fail Mistake.bad_width,
+    is_whole: read_whole(cell(row, columns.whole).lower_ascii()) else fail Mistake.bad_whole,
+    included: read_included(cell(row, columns.include), scale),
+    group: cell(row, columns.group),
   )
 
   if chart.is_whole and scale is :log {
@@ -153,10 +105,7 @@ fn read_chart(row: [Text], columns: Columns, line: Int) -> Chart {
 
 // A row with a wrong value is set aside, but text that isn't a table of charts is a failure.
 pub fn read(text: Str) -> Saved {
-  // A lone CR beside a comma is dropped as a space, so lines that end in one could run together.
-  if text.has('\r') and not text.has('\n') { fail csv.ParseError { line: 1, kind: :bare_cr } }
-
-  strict = csv.repair(padding.remove(text), ',', csv.Leniency { quotes: :allow_bare })
+  strict = cells.to_strict_csv(text)
   var rows = csv.reader(strict, ',')
   if not rows.next() { fail MissingColumn { name: "name" } }
   (columns, column_count) = (Columns.of(rows), rows.row.size)
