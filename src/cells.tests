@@ -1,4 +1,5 @@
 // These tests read whole files, since a cell is found in several steps.
+import ./charts { GroupName }
 import ./reading { Saved, read }
 
 test "columns that aren't used may share a name" {
@@ -125,7 +126,7 @@ test "names are read as they're written, wherever they have quotes" (drawn: List
   saved = read("name,scale,min,max,group\n{rows.join("")}")
   expect saved.charts.size == names.size
   for i, chart in saved.charts {
-    expect chart.name == unicode.trim(names[i]) and chart.group == chart.name
+    expect chart.name == unicode.trim(names[i]) and chart.group == GroupName.of(chart.name)
   }
 }
 

@@ -15,6 +15,8 @@ pub spec fn rounds_to(value: Number, float: F64) -> Bool {
 // A value that a chart's axis has to reach.
 pub data Included { written: Text, value: Number }
 
+pub type GroupName = Text where it.size > 0
+
 pub type Chart {
   pub readonly line: Int,
   pub readonly name: Text,
@@ -24,7 +26,7 @@ pub type Chart {
   pub readonly width: Width,
   pub readonly is_whole: Bool,
   pub readonly included: List<Included>,
-  pub readonly group: Text,  // This is empty if the chart names no group.
+  pub readonly group: GroupName?,
 }
   claim rounds_to(@data.low, @floats.0) and rounds_to(@data.high, @floats.1)
   claim if @scale is :log {
@@ -40,7 +42,7 @@ pub fn Chart.new(
   width: Width,
   is_whole: Bool,
   take included: List<Included>,
-  take group: Text,
+  take group: GroupName?,
 ) -> Chart {
   proved require rounds_to(data.low, floats.0) and rounds_to(data.high, floats.1)
   proved require if scale is :log {
@@ -52,11 +54,12 @@ pub fn Chart.new(
 
 pub fn Chart.is_refused(self) -> Bool { @scale is :log and not @data.low.is_positive() }
 
-pub fn Chart.is_member(self) -> Bool {
+// Returns the group that the chart is a member of. A refused chart may name one, but isn't in it.
+pub fn Chart.membership(self) -> GroupName? {
   // The claims about groups share this function with the code, so it has one of its own.
-  claim result == (@group.size > 0 and (@scale is :linear or @data.low.coefficient.value() > 0))
+  claim result == if @scale is :linear or @data.low.coefficient.value() > 0 { @group } else { none }
 
-  not @group.is_empty() and not @is_refused()
+  if @is_refused() { none } else { @group }
 }
 
 // Whether a range holds all of the chart's data and included values.

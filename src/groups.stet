@@ -1,6 +1,6 @@
 // Gives each chart its new axis, which the members of a group share.
 import ./axis { Axis }
-import ./charts { Chart }
+import ./charts { Chart, GroupName }
 import ./labels { Style, have_the_letters_of }
 import ./linear
 import ./number { Number, are_whole }
@@ -21,11 +21,11 @@ pub type Grouped {
   pub readonly charts: List<Chart>,
   pub readonly bad_rows: List<BadRow>,
   pub readonly style: Style,
-  axes: Map<Text, Axis>,
+  axes: Map<GroupName, Axis>,
 }
   claim every chart in @charts {
-    if chart.is_member() {
-      @axes.get(chart.group) is some(found) and suits(found.ticks, chart)
+    if chart.membership() is some(name) {
+      @axes.get(name) is some(found) and suits(found.ticks, chart)
     }
   }
   claim every _, found in @axes { have_the_letters_of(found.labels, found.ticks, @style) }
@@ -66,54 +66,57 @@ fn shared_axis(members: [Chart], style: Style) -> Axis? {
 // Whether a chart is in a group whose members differ in scale or in being whole.
 pub spec fn is_mixed(chart: Chart, all: [Chart]) -> Bool {
   opaque
-  chart.is_member() and any other in all {
-    other.is_member() and other.group == chart.group and not are_alike(chart, other)
+  chart.membership() is not none and any other in all {
+    other.membership() == chart.membership() and not are_alike(chart, other)
   }
 }
 
 // Returns the axis of each group that can have one.
-fn shared_axes(all: [Chart], style: Style) -> Map<Text, Axis> {
+fn shared_axes(all: [Chart], style: Style) -> Map<GroupName, Axis> {
   claim every chart in all {
-    is_mixed(chart, all) == (chart.is_member() and not result.has(chart.group))
+    is_mixed(chart, all) == (chart.membership() is some(name) and not result.has(name))
   }
 
   claim every chart in all {
-    if chart.is_member() and result.get(chart.group) is some(found) { suits(found.ticks, chart) }
+    if chart.membership() is some(name) and result.get(name) is some(found) {
+      suits(found.ticks, chart)
+    }
   }
 
   claim every _, found in result { have_the_letters_of(found.labels, found.ticks, style) }
 
-  all_members = all.filter(chart => chart.is_member())
+  all_members = all.filter(chart => chart.membership() is not none)
   prove every member in all_members {
-    member.is_member() and any chart in all { identical(member, chart) }
+    member.membership() is not none and any chart in all { identical(member, chart) }
   }
 
-  groups = all_members.group_by(chart => chart.group)
-  var axes = Map<Text, Axis>()
-  for name, members in groups {
-    invariant every key, _ in axes { not _rest.has(key) }
+  groups = all_members.group_by(chart => chart.membership())
+  var axes = Map<GroupName, Axis>()
+  for group, members in groups {
+    invariant every key, _ in axes { not _rest.has(some(key)) }
     invariant every chart in all {
-      if chart.is_member() and not _rest.has(chart.group) {
-        is_mixed(chart, all) == not axes.has(chart.group)
+      if chart.membership() is some(key) and not _rest.has(some(key)) {
+        is_mixed(chart, all) == not axes.has(key)
       }
     }
 
     // These members are all of the group's, and no others.
-    prove identical(members, all_members.filter(chart => chart.group == name))
+    prove identical(members, all_members.filter(chart => chart.membership() == group))
     prove every member in members {
       any chart in all_members { identical(member, chart) }
     }
 
     prove every chart in all {
-      if chart.is_member() and chart.group == name {
+      if chart.membership() == group {
         any member in members { identical(member, chart) }
       }
     }
 
     prove every member in members {
-      member.is_member() and member.group == name and any chart in all { identical(member, chart) }
+      member.membership() == group and any chart in all { identical(member, chart) }
     }
 
+    name = group else panic("only members were grouped")
     if shared_axis(members, style) is some(found) { axes[name] = found }
   }
 
@@ -130,8 +133,8 @@ pub fn Grouped.of(take saved: Saved, style: Style = :usual) -> Grouped {
   axes = shared_axes(saved.charts, style)
   var charts = List<Chart>(), bad_rows = take saved.bad_rows
   for chart in take saved.charts {
-    if chart.is_member() and not axes.has(chart.group) {
-      bad_rows.push(BadRow { line: chart.line, mistake: :mixed_group, group: chart.group })
+    if chart.membership() is some(name) and not axes.has(name) {
+      bad_rows.push(BadRow { line: chart.line, mistake: :mixed_group, group: name })
     } else {
       charts.push(chart)
     }
@@ -149,14 +152,14 @@ pub fn Grouped.axis_of(self, index: Size) -> Axis? {
   claim if result is some(found) { have_the_letters_of(found.labels, found.ticks, @style) }
 
   // A member's ticks and labels depend on nothing but its group's name.
-  claim if result is some(found) and @charts[index].group != "" {
-    @axes.get(@charts[index].group) is some(common)
+  claim if result is some(found) and @charts[index].group is some(name) {
+    @axes.get(name) is some(common)
       and found.ticks == common.ticks
       and found.labels == common.labels
   }
 
   chart = @charts[index]
-  if chart.is_member() { return @axes[chart.group].at_width(chart.scale, chart.width) }
+  if chart.membership() is some(name) { return @axes[name].at_width(chart.scale, chart.width) }
 
   reach = chart.reach()
   own = axis.choose(

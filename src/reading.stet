@@ -1,7 +1,7 @@
 // Reads saved charts from CSV, and sets aside the rows that have a mistake.
 import csv
 import ./cells { Columns, MissingColumn, cell }
-import ./charts { Chart, Included, rounds_to }
+import ./charts { Chart, GroupName, Included, rounds_to }
 import ./legacy { Width }
 import ./number { Number }
 import ./numerals { denotes }
@@ -23,7 +23,7 @@ pub table Mistake      | message: Str {
 }
 
 // `group` is only there if the mistake is the group's.
-pub data BadRow { line: Int, mistake: Mistake, group: Text? = none }
+pub data BadRow { line: Int, mistake: Mistake, group: GroupName? = none }
 pub data Saved { charts: List<Chart>, bad_rows: List<BadRow> }
 
 // A number that overflows a double, or vanishes in one, can't be in a chart that the C module drew.
@@ -92,7 +92,7 @@ fn read_chart(row: [Text], columns: Columns, line: Int) -> Chart {
     width: read_width(cell(row, columns.width)) else fail Mistake.bad_width,
     is_whole: read_whole(cell(row, columns.whole).lower_ascii()) else fail Mistake.bad_whole,
     included: read_included(cell(row, columns.include), scale),
-    group: cell(row, columns.group),
+    group: GroupName.of(cell(row, columns.group)),
   )
 
   if chart.is_whole and scale is :log {

@@ -17,7 +17,7 @@ test "columns are found by name, and the width is optional" {
       width: 400,
       is_whole: false,
       included: [],
-      group: "",
+      group: none,
     ),
   ]
 }

@@ -34,10 +34,7 @@ fn requests(chart: Chart) -> Text {
     text.add(", including {chart.included.map(point => point.written).join(" ")}")
   }
 
-  if not chart.group.is_empty() {
-    text.add(", group {printf.replace_control_chars(chart.group)}")
-  }
-
+  if chart.group is some(name) { text.add(", group {printf.replace_control_chars(name)}") }
   text
 }
 
