@@ -52,11 +52,33 @@ fn Axis.new(take ticks: List<Number>, style: Style, is_crowded: Bool) -> Axis {
   Axis { ticks, labels: written, is_crowded }
 }
 
-// `shorter_axes` counts the proposals that leave less unused, where that comes before the cost.
-type Rating { is_wasteful: Bool, overlaps: Int, shorter_axes: Int = 0, cost: F64 }
+// How well a proposed axis would suit a chart.
+type Rating {
+  is_mostly_unused: Bool,  // The data leaves more than three quarters of the axis unused.
+  overlaps: Int,
+  ends: Range,
+  cost: F64,  // The usual weights, which are for roundness, spacing and wasted room.
+}
 
-// The lowest is the best.
-fn Rating.rank(self) -> (Bool, Int, Int, F64) { (@is_wasteful, @overlaps, @shorter_axes, @cost) }
+// This is the whole order of preference. Each rule only decides where those above it tie.
+fn Rating.is_better_than(self, other: Rating, scale: Scale, data: Range, is_whole: Bool) -> Bool {
+  // An axis that's mostly unused comes after any that isn't.
+  if @is_mostly_unused != other.is_mostly_unused { return other.is_mostly_unused }
+
+  // Then the fewest overlaps come first.
+  if @overlaps != other.overlaps { return @overlaps < other.overlaps }
+
+  // Then the least unused, but only for a whole logarithmic chart whose data isn't flat. Nearly
+  // empty axes cost about the same for their waste, so a whole decade would win as the roundest.
+  prefers_least_unused = is_whole and scale is :log and not data.is_flat()
+  if prefers_least_unused and @is_mostly_unused {
+    order = @ends.compare_decades(other.ends)
+    if order != 0 { return order < 0 }
+  }
+
+  // Then the usual weights.
+  @cost < other.cost
+}
 
 // Counts the neighboring labels that are too close, when each is centered on its tick.
 fn count_overlaps(ticks: [Number], written: [Text], scale: Scale, width: Width) -> Int {
@@ -94,9 +116,9 @@ fn rate(proposal: Proposal, scale: Scale, data: Range, width: Width, style: Styl
   cost = proposal.roundness_cost
     + spacing_error(pixels, F64(width)) * cost_of_doubled_gap
     + waste * cost_of_empty_axis
-  is_wasteful = not scale.is_above_by(ends, data.high, data.low, least_share_for_data)
+  is_mostly_unused = not scale.is_above_by(ends, data.high, data.low, least_share_for_data)
   overlaps = count_overlaps(ticks, labels.for_axis(ticks, style), scale, width)
-  Rating { is_wasteful, overlaps, cost }
+  Rating { is_mostly_unused, overlaps, ends, cost }
 }
 
 // A logarithmic axis can't be whole if the data starts between 0 and 1, so rule that out first.
@@ -123,19 +145,13 @@ pub fn choose(
     :log => fail NotPositive {}
   }
 
-  var ratings = proposals.map(proposal => rate(proposal, scale, data, width, style))
+  ratings = proposals.map(proposal => rate(proposal, scale, data, width, style))
 
-  // Nearly empty axes cost about the same for their waste, so a whole decade would win as roundest.
-  if is_whole
-      and scale is :log
-      and not data.is_flat()
-      and ratings.all(rating => rating.is_wasteful) {
-    ends = proposals.map(proposal => Range.of_ticks(proposal.ticks))
-    for i, own in ends {
-      ratings[i].shorter_axes = ends.count(other => other.has_fewer_decades(own))
-    }
+  // In a tie, the earlier proposal wins.
+  var best = 0
+  for i in 1..ratings.size {
+    if ratings[i].is_better_than(ratings[best], scale, data, is_whole) { best = i }
   }
 
-  best = ratings.find_min_by(rating => rating.rank()) else panic("every range has a proposal")
   Axis(proposals[best].ticks, style, ratings[best].overlaps > 0)
 }

@@ -72,10 +72,11 @@ pub fn Range.is_flat(self) -> Bool { @low.compare(@high) == 0 }
 
 pub fn Range.span(self) -> Number { @high.minus(@low) }
 
-// Whether this range is shorter than the other on a logarithmic scale. Both have to be positive.
-// It's exact, since floats can't tell 1e30 + 1 from 1e30 + 2.
-pub fn Range.has_fewer_decades(self, other: Range) -> Bool {
-  @high.product(other.low).compare(other.high.product(@low)) < 0
+// Returns -1, 0 or 1 as this range is shorter than, as long as or longer than the other on a
+// logarithmic scale. Both have to be positive. It's exact, since floats can't tell 1e30 + 1 from
+// 1e30 + 2.
+pub fn Range.compare_decades(self, other: Range) -> Int {
+  @high.product(other.low).compare(other.high.product(@low))
 }
 
 // Ticks that cut the data into more intervals than this aren't worth proposing.
