@@ -1,8 +1,15 @@
 // These tests measure labels with the real C code.
 import ./samples { Sample, range }
 
-fn chosen(scale: Scale, low: Str, high: Str, width: Width) -> Text {
-  choose(scale, range(low, high), width).labels.join(" ")
+fn chosen(
+  scale: Scale,
+  low: Str,
+  high: Str,
+  width: Width,
+  is_whole: Bool = false,
+  style: Style = :usual,
+) -> Text {
+  choose(scale, range(low, high), width, is_whole, style).labels.join(" ")
 }
 
 test "round steps are preferred, unless they waste too much room" {
@@ -49,7 +56,7 @@ test "labels may be exactly 8 pixels apart, but no closer" {
   expect choose(:linear, range("0", "20"), 16).is_crowded
 }
 
-test "labels that are exactly 8 pixels apart fit when there are ten intervals too" {
+test "labels that are exactly 8 pixels apart fit on an axis of ten intervals" {
   // Most of these labels are 60 pixels wide.
   data = range("2000000000", "2000000010")
   expect choose(:linear, data, 680).ticks.size == 11
@@ -89,46 +96,42 @@ test "any other data gets an axis" (scale: Scale, sample: Sample, width: Width) 
   for i in 1..ticks.size { expect ticks[i - 1].compare(ticks[i]) < 0 }
 }
 
-fn chosen_whole(scale: Scale, low: Str, high: Str, width: Width) -> Text {
-  choose(scale, range(low, high), width, is_whole: true).labels.join(" ")
-}
-
-test chosen_whole {
-  :linear, "0", "3", 400            => "0 1 2 3"
-  :linear, "0", "125", 400          => "0 25 50 75 100 125"
-  :linear, "0.2", "2.7", 400        => "0 1 2 3"
-  :linear, "5.301", "5.302", 400    => "5 6"
-  :linear, "-1e-300", "1e-300", 400 => "-1 0 1"
-  :linear, "4.99", "5.01", 400      => "4 5 6"
-  :linear, "4.9", "5.1", 20         => "4 6"
-  :linear, "1000.3", "1000.4", 20   => "1000 1001"
-  :log, "1", "3", 400               => "1 2 3"
-  :log, "41.2", "41.7", 400         => "41 42"
+test "a whole chart gets the best axis of whole numbers" {
+  expect chosen(:linear, "0", "3", 400, is_whole: true) == "0 1 2 3"
+  expect chosen(:linear, "0", "125", 400, is_whole: true) == "0 25 50 75 100 125"
+  expect chosen(:linear, "0.2", "2.7", 400, is_whole: true) == "0 1 2 3"
+  expect chosen(:linear, "5.301", "5.302", 400, is_whole: true) == "5 6"
+  expect chosen(:linear, "-1e-300", "1e-300", 400, is_whole: true) == "-1 0 1"
+  expect chosen(:linear, "4.99", "5.01", 400, is_whole: true) == "4 5 6"
+  expect chosen(:linear, "4.9", "5.1", 20, is_whole: true) == "4 6"
+  expect chosen(:linear, "1000.3", "1000.4", 20, is_whole: true) == "1000 1001"
+  expect chosen(:log, "1", "3", 400, is_whole: true) == "1 2 3"
+  expect chosen(:log, "41.2", "41.7", 400, is_whole: true) == "41 42"
 }
 
 test "flat data on a whole axis" {
-  expect chosen_whole(:linear, "5.37", "5.37", each(1, 400)) == "5 6"
-  expect chosen_whole(:linear, "-0.5", "-0.5", 400) == "-1 0"
-  expect chosen_whole(:linear, "5.00", "5.00", 400) == "4 5 6"
-  expect chosen_whole(:linear, "100", "100", 400) == "0 100 200"
-  expect chosen_whole(:log, "1", "1.0", each(1, 14, 400)) == "1 10"
-  expect chosen_whole(:log, "10", "10", 400) == "1 10 100"
+  expect chosen(:linear, "5.37", "5.37", each(1, 400), is_whole: true) == "5 6"
+  expect chosen(:linear, "-0.5", "-0.5", 400, is_whole: true) == "-1 0"
+  expect chosen(:linear, "5.00", "5.00", 400, is_whole: true) == "4 5 6"
+  expect chosen(:linear, "100", "100", 400, is_whole: true) == "0 100 200"
+  expect chosen(:log, "1", "1.0", each(1, 14, 400), is_whole: true) == "1 10"
+  expect chosen(:log, "10", "10", 400, is_whole: true) == "1 10 100"
 }
 
 test "a crowded axis that's already whole stays, though 5 and 6 would fit" {
   expect chosen(:log, "5.37", "5.37", 14) == "1 10"
-  expect chosen_whole(:log, "5.37", "5.37", 14) == "1 10"
+  expect chosen(:log, "5.37", "5.37", 14, is_whole: true) == "1 10"
 }
 
 test "among whole axes that are mostly unused, the fewest overlaps come before the shortest" {
-  expect chosen_whole(:log, "40.4", "40.5", 20) == "40 41"
-  expect chosen_whole(:log, "40.4", "40.5", 19) == "1 100"
-  expect chosen_whole(:log, "40.4", "40.5", 1) == "40 41"
+  expect chosen(:log, "40.4", "40.5", 20, is_whole: true) == "40 41"
+  expect chosen(:log, "40.4", "40.5", 19, is_whole: true) == "1 100"
+  expect chosen(:log, "40.4", "40.5", 1, is_whole: true) == "40 41"
 }
 
 test "those that leave as much unused are weighed as usual" {
-  expect chosen_whole(:log, "40.95", "41.05", 400) == "40 41 42"
-  expect chosen_whole(:log, "40.95", "41.05", 25) == "40 42"
+  expect chosen(:log, "40.95", "41.05", 400, is_whole: true) == "40 41 42"
+  expect chosen(:log, "40.95", "41.05", 25, is_whole: true) == "40 42"
 }
 
 type Zeros = Int where 0 <= it <= 40
@@ -165,17 +168,14 @@ test "a whole axis has whole ticks, and one that's already whole stays" (
   if plain.ticks.all(has_no_fraction) { expect whole == plain }
 }
 
-fn chosen_short(scale: Scale, low: Str, high: Str, width: Width) -> Text {
-  choose(scale, range(low, high), width, style: :short).labels.join(" ")
-}
-
-test chosen_short {
-  :linear, "25000", "25000", 400     => "24k 25k 26k"
-  :linear, "9000", "9000", 400       => "8k 9k 10k"
-  :linear, "100000", "112500", 400   => "100k 102.5k 105k 107.5k 110k 112.5k"
-  :linear, "2000000", "2000002", 160 => "2000000 2000001 2000002"
-  :linear, "0", "9.9e14", 400        => "0 2e14 4e14 6e14 8e14 1e15"
-  :log, "41000", "47000", 400        => "41k 42k 43k 44k 45k 46k 47k"
+test "the chosen axis has short labels where they apply" {
+  expect chosen(:linear, "25000", "25000", 400, style: :short) == "24k 25k 26k"
+  expect chosen(:linear, "9000", "9000", 400, style: :short) == "8k 9k 10k"
+  expect chosen(:linear, "100000", "112500", 400, style: :short)
+    == "100k 102.5k 105k 107.5k 110k 112.5k"
+  expect chosen(:linear, "2000000", "2000002", 160, style: :short) == "2000000 2000001 2000002"
+  expect chosen(:linear, "0", "9.9e14", 400, style: :short) == "0 2e14 4e14 6e14 8e14 1e15"
+  expect chosen(:log, "41000", "47000", 400, style: :short) == "41k 42k 43k 44k 45k 46k 47k"
 }
 
 test "short labels may be exactly 8 pixels apart, but no closer" {
