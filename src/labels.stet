@@ -18,7 +18,7 @@ table Unit  | letter: Str | power: Int {
   trillions | "T"         | 12
 }
 
-// Whether --short applies to an axis with these ticks.
+// Whether these ticks are of the sizes that may get short labels.
 spec fn is_in_short_range(ticks: [Number]) -> Bool {
   (any tick in ticks { tick.reaches(4) }) and every tick in ticks {
     not tick.reaches(15) and (tick.is_zero() or tick.reaches(-3))
@@ -53,7 +53,7 @@ pub spec fn have_the_letters_of(labels: [Text], ticks: [Number], style: Style) -
   labels.size == ticks.size
     and if style is :short
         and is_in_short_range(ticks)
-        and earn_their_digits(short_labels(ticks), write(ticks)) {
+        and earn_their_digits(short_labels(ticks), usual_labels(ticks)) {
           every i in 0..ticks.size { has_largest_letter(labels[i], ticks[i]) }
         } else {
           every label in labels { power_of_letter(label) == 0 }
@@ -123,8 +123,8 @@ fn scientific_label(value: Number) -> Text {
 
 fn longest(labels: [Text]) -> Int { labels.map(label => label.size).max() else 0 }
 
-// Returns a label for each value, all in the same notation.
-pub fn write(values: [Number]) -> List<Text> {
+// Returns the labels without --short, which are either all in full or all in scientific notation.
+pub fn usual_labels(values: [Number]) -> List<Text> {
   claim result.size == values.size
   claim every i in 0..values.size { says_exactly(result[i], values[i]) }
   claim every label in result { power_of_letter(label) == 0 }
@@ -174,14 +174,13 @@ fn short_labels(ticks: [Number]) -> List<Text> { ticks.map(tick => short_label(t
 
 // Whether a short label has more than three digits before a letter, so 0.001 doesn't count.
 fn has_extra_digits(label: Str) -> Bool {
-  label.bytes.last() is some(last)
-    and last is 'k' | 'M' | 'B' | 'T'
-    and label.bytes.count(c => c.is_digit()) > 3
+  label.bytes.count(c => c.is_digit()) > 3
+    and Unit.all.any(unit => unit is not :ones and label.ends_with(unit.letter))
 }
 
-// An axis needs a tick of 10,000 or more, so that years are left alone. There's no letter for 1e15,
-// and a tick below 0.001 would be long in full.
-fn suit_short_labels(ticks: [Number]) -> Bool {
+// The first of the two tests for short labels. An axis needs a tick of 10,000 or more, so that
+// years are left alone. There's no letter for 1e15, and a tick below 0.001 would be long in full.
+fn are_sized_for_letters(ticks: [Number]) -> Bool {
   claim result == is_in_short_range(ticks)
 
   // A tick's magnitude says which side of each limit it's on.
@@ -206,14 +205,15 @@ pub fn for_axis(ticks: [Number], style: Style) -> List<Text> {
   claim result.size == ticks.size
   claim every i in 0..ticks.size { says_exactly(result[i], ticks[i]) }
   claim have_the_letters_of(result, ticks, style)
-  claim earn_their_digits(result, write(ticks))
+  claim earn_their_digits(result, usual_labels(ticks))
 
-  if style is :usual or not suit_short_labels(ticks) { return write(ticks) }
+  if style is :usual or not are_sized_for_letters(ticks) { return usual_labels(ticks) }
 
+  // The second test is that extra digits don't make the longest label longer.
   short = short_labels(ticks)
   if not short.any(label => has_extra_digits(label)) { return short }
 
-  usual = write(ticks)
+  usual = usual_labels(ticks)
   if longest(short) <= longest(usual) { short } else { usual }
 }
 

@@ -1,8 +1,8 @@
-fn written(coefficients: [Int], exponent: Int) -> Text {
-  write(coefficients.map(coefficient => Number(coefficient, exponent))).join(" ")
+fn usual(coefficients: [Int], exponent: Int) -> Text {
+  usual_labels(coefficients.map(coefficient => Number(coefficient, exponent))).join(" ")
 }
 
-test written {
+test usual {
   [-5, 0, 5, 10], -1                 => "-0.5 0.0 0.5 1.0"
   [0, 25, 50], -4                    => "0.0000 0.0025 0.0050"
   [0, 5, 10], 5                      => "0 500000 1000000"
@@ -13,14 +13,15 @@ test written {
   [1_000_000_001, 1_000_000_002], -9 => "1.000000001 1.000000002"
 }
 
-// What the claims call `says_exactly`, but by the program's own reader.
+// Whether a usual label is exactly this value, and isn't a negative zero. It uses the reader for
+// the input, which has no letters, so it's false for a short label such as 25k.
 fn reads_back(label: Str, value: Number) -> Bool {
   Number.read(label) is some(read) and read.compare(value) == 0 and not is_negative_zero(label)
 }
 
-test "a label reads back as its value" (coefficients: List<Int>, exponent: i8) {
+test "a usual label reads back as its value" (coefficients: List<Int>, exponent: i8) {
   values = coefficients.map(coefficient => Number(coefficient, exponent))
-  for i, label in write(values) { expect reads_back(label, values[i]) }
+  for i, label in usual_labels(values) { expect reads_back(label, values[i]) }
 }
 
 fn shortened(coefficients: [Int], exponent: Int) -> Text {
@@ -56,7 +57,7 @@ test "it's the longest labels that are compared, and not each tick's two" {
 
 test "labels of up to three digits before a letter may be longer than the usual ones" {
   decades = [Number(1, each(0, -3)), Number(1, 8), Number(1, 9)]
-  expect write(decades)[1..] == ["1e8", "1e9"]
+  expect usual_labels(decades)[1..] == ["1e8", "1e9"]
   expect for_axis(decades, :short)[1..] == ["100M", "1B"]
 }
 
@@ -66,7 +67,7 @@ test "small, huge and tiny ticks keep their usual labels" {
     each((2015, 2025, 0), (0, 99_999, -1), (0, 0, 6), (5, 10, 14), (9, 100_000_000, -4))
 
   ticks = [sign * low, sign * high]
-  expect shortened(ticks, exponent) == written(ticks, exponent)
+  expect shortened(ticks, exponent) == usual(ticks, exponent)
 }
 
 test "a rounded label or a negative zero doesn't say its value" {

@@ -2,7 +2,7 @@ import ./labels
 import ./samples { Sample, range }
 
 fn proposed(low: Str, high: Str) -> List<Text> {
-  proposals(range(low, high)).map(proposal => labels.write(proposal.ticks).join(" "))
+  proposals(range(low, high)).map(proposal => labels.usual_labels(proposal.ticks).join(" "))
 }
 
 test "decades are divided, or some are skipped" {

@@ -78,6 +78,6 @@ test "rounding leaves a value of few digits alone" (coefficient: i32, exponent: 
 }
 
 test "a float's decimal gives that float again" (float: F64) {
-  again = decimal_of(float).map(value => labels.write([value])[0])
+  again = decimal_of(float).map(value => labels.usual_labels([value])[0])
   expect if again is some(text) { text.to_float() == float } else { not float.is_finite() }
 }

@@ -41,7 +41,7 @@ fn requests(chart: Chart) -> Text {
 // The chart's data, and both of its axes.
 pub fn details(chart: Chart, comparison: Comparison) -> Text {
   (scale, data) = (chart.scale, chart.data)
-  ends = labels.write([data.low, data.high]).join(" to ")
+  ends = labels.usual_labels([data.low, data.high]).join(" to ")
   before: Text = if comparison.before is some(axis) {
     drawing.draw("old", scale, axis.data, axis.ticks, axis.labels, comparison.faults)
   } else {
