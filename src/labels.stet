@@ -216,23 +216,3 @@ pub fn for_axis(ticks: [Number], style: Style) -> List<Text> {
   usual = usual_labels(ticks)
   if longest(short) <= longest(usual) { short } else { usual }
 }
-
-pub fn has_repeat(labels: [Text]) -> Bool {
-  claim result == any i in 0..labels.size {
-    any j in 0..i { labels[i] == labels[j] }
-  }
-
-  for i in 0..labels.size {
-    for j in 0..i {
-      if labels[i] == labels[j] { return true }
-    }
-  }
-
-  false
-}
-
-pub fn is_negative_zero(label: Str) -> Bool {
-  claim if Number.read(label) is not none { result == numerals.is_negative_zero(label) }
-
-  label.starts_with("-") and Number.read(label) is some(value) and value.is_zero()
-}

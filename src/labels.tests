@@ -16,7 +16,8 @@ test usual {
 // Whether a usual label is exactly this value, and isn't a negative zero. It uses the reader for
 // the input, which has no letters, so it's false for a short label such as 25k.
 fn reads_back(label: Str, value: Number) -> Bool {
-  Number.read(label) is some(read) and read.compare(value) == 0 and not is_negative_zero(label)
+  read = Number.read(label) else return false
+  read.compare(value) == 0 and not (read.is_zero() and label.starts_with("-"))
 }
 
 test "a usual label reads back as its value" (coefficients: List<Int>, exponent: i8) {
@@ -74,16 +75,4 @@ test "a rounded label or a negative zero doesn't say its value" {
   expect not reads_back("1.23457e+06", Number(1_234_567, 0))
   expect not reads_back("-0.0", Number(0, 0))
   expect not reads_back("nan", Number(0, 0))
-}
-
-test is_negative_zero {
-  "-0"     => true
-  "-0.000" => true
-  "0.0"    => false
-  "-0.001" => false
-}
-
-test "a repeat is found wherever it is" {
-  expect has_repeat(["1", "2", "1"])
-  expect not has_repeat(["1", "2", "3"])
 }

@@ -1,6 +1,5 @@
 // What the C module draws for a chart today, and what's wrong with it.
 import ./charts { Chart, rounds_to }
-import ./labels
 import ./legacy { FloatTicks }
 import ./number { Number, at_most }
 import ./numerals { denotes }
@@ -159,6 +158,26 @@ fn OldAxis.has_wrong_label(self, chart: Chart) -> Bool {
   false
 }
 
+fn has_repeat(labels: [Text]) -> Bool {
+  claim result == any i in 0..labels.size {
+    any j in 0..i { labels[i] == labels[j] }
+  }
+
+  for i in 0..labels.size {
+    for j in 0..i {
+      if labels[i] == labels[j] { return true }
+    }
+  }
+
+  false
+}
+
+fn is_negative_zero(label: Str) -> Bool {
+  claim if Number.read(label) is not none { result == numerals.is_negative_zero(label) }
+
+  label.starts_with("-") and Number.read(label) is some(value) and value.is_zero()
+}
+
 pub fn OldAxis.faults(self, chart: Chart) -> List<Fault> {
   proved require @has_a_scale()
   claim result.has(:repeated_labels) == any i in 0..@labels.size {
@@ -181,8 +200,8 @@ pub fn OldAxis.faults(self, chart: Chart) -> List<Fault> {
   claim @printed_values() returns _
 
   var faults = List<Fault>()
-  if labels.has_repeat(@labels) { faults.push(:repeated_labels) }
-  if @labels.any(label => labels.is_negative_zero(label)) { faults.push(:negative_zero) }
+  if has_repeat(@labels) { faults.push(:repeated_labels) }
+  if @labels.any(label => is_negative_zero(label)) { faults.push(:negative_zero) }
   if @has_wrong_label(chart) { faults.push(:wrong_label) }
   if @is_visibly_above(chart, @data.high, @ends.high) { faults.push(:off_top) }
   if @is_visibly_above(chart, @ends.low, @data.low) { faults.push(:off_bottom) }

@@ -1,4 +1,5 @@
 import ./samples { chart, exact, range }
+import ./labels
 
 fn faults_of(row: Str) -> Text {
   drawn = OldAxis.of(chart(row)) else return "none drawn"
@@ -16,6 +17,18 @@ test faults_of {
   "linear,1,1.5,400"           => "off_top"
   "log,1,90000,100"            => "off_top"
   "log,0,1000,400"             => "off_bottom"
+}
+
+test is_negative_zero {
+  "-0"     => true
+  "-0.000" => true
+  "0.0"    => false
+  "-0.001" => false
+}
+
+test "a repeat is found wherever it is" {
+  expect has_repeat(["1", "2", "1"])
+  expect not has_repeat(["1", "2", "3"])
 }
 
 test "an error of less than half a pixel isn't a fault" {
