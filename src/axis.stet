@@ -5,7 +5,7 @@ import ./linear
 import ./logarithmic
 import ./number { Number, are_whole, rises }
 import ./numerals { says_exactly }
-import ./scale { Proposal, Range, Scale, Share, includes }
+import ./scale { Proposal, Range, Scale, Share, encloses }
 
 const ideal_gap_pixels = 80.0
 const fewest_ideal_intervals = 2.0
@@ -130,7 +130,7 @@ pub fn choose(
   style: Style = :usual,
 ) -> Axis {
   claim fails == (scale is :log and data.low.coefficient.value() <= 0)
-  claim if succeeds { includes(result.ticks, data) }
+  claim if succeeds { encloses(result.ticks, data) }
   claim if succeeds { have_the_letters_of(result.labels, result.ticks, style) }
   claim if succeeds and is_whole { are_whole(result.ticks) }
   claim if succeeds and scale is :linear { linear.is_evenly_spaced(result.ticks) }

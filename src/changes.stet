@@ -6,7 +6,7 @@ import ./linear
 import ./number { Number, are_whole, at_most }
 import ./numerals
 import ./old_axis { Fault, OldAxis, is_half_a_pixel_above, is_half_a_pixel_apart }
-import ./scale { includes }
+import ./scale { encloses }
 
 // A chart gets the first of these that applies.
 pub table Change | description: Str {
@@ -71,7 +71,7 @@ pub spec fn is_in_the_same_place(was: OldAxis, now: Axis, chart: Chart) -> Bool 
 proof fn same_labels_are_in_place(was: OldAxis, now: Axis, chart: Chart) {
   require chart.scale is :linear, was.has_a_scale(), was.labels == now.labels
   require was.faults(chart) returns _, was.faults(chart).is_empty()
-  require includes(now.ticks, chart.data)
+  require encloses(now.ticks, chart.data)
   claim is_in_the_same_place(was, now, chart)
 
   printed = was.printed_values()
@@ -135,7 +135,7 @@ pub fn compare(chart: Chart, take new_axis: Axis?) -> Comparison {
   // The new axis is for this chart's own data, included values and scale.
   claim (result.after is none) == (result.change is :refused)
   claim if result.after is some(now) {
-    includes(now.ticks, chart.data)
+    encloses(now.ticks, chart.data)
       and chart.is_reached_by(now.ticks)
       and (chart.scale is :log
         or linear.is_evenly_spaced(now.ticks) and linear.has_round_step(now.ticks))

@@ -2,7 +2,7 @@
 import ./legacy { Width }
 import ./number { Number, at_most }
 import ./numerals { denotes }
-import ./scale { Range, Scale, includes }
+import ./scale { Range, Scale, encloses }
 
 // Whether this float is what a numeral for this value is read as.
 pub spec fn rounds_to(value: Number, float: F64) -> Bool {
@@ -86,18 +86,18 @@ pub fn Chart.reach(self) -> Range {
 // Whether an axis with these ticks reaches all of the chart's data and included values.
 pub spec fn Chart.is_reached_by(self, ticks: [Number]) -> Bool {
   opaque
-  includes(ticks, @data) and every point in @included {
+  encloses(ticks, @data) and every point in @included {
     at_most(ticks[0], point.value) and at_most(point.value, ticks[ticks.size - 1])
   }
 }
 
 pub proof fn Chart.is_reached_through(self, range: Range, ticks: [Number]) {
-  require @is_within(range), includes(ticks, range)
+  require @is_within(range), encloses(ticks, range)
   claim @is_reached_by(ticks)
 
   // Each value is inside the range, which is between the first tick and the last.
   (first, last) = (ticks[0], ticks[ticks.size - 1])
-  scale.includes_what_is_covered(ticks, range, @data)
+  scale.encloses_what_is_covered(ticks, range, @data)
   prove every point in @included { at_most(first, point.value) and at_most(point.value, last) } by {
     number.at_most_is_transitive(first, range.low, point.value)
     number.at_most_is_transitive(point.value, range.high, last)

@@ -5,7 +5,7 @@ import ./labels { Style, have_the_letters_of }
 import ./linear
 import ./number { Number, are_whole }
 import ./reading { BadRow, Saved }
-import ./scale { Range, includes_what_is_covered }
+import ./scale { Range, encloses_what_is_covered }
 
 // What every chart is promised of its new ticks, whether or not it shares them.
 pub spec fn suits(ticks: [Number], chart: Chart) -> Bool {
@@ -54,9 +54,9 @@ fn shared_axis(members: [Chart], style: Style) -> Axis? {
     panic("no member is refused")
   }
 
-  // The axis includes the group's reach, which covers each member's.
+  // The axis encloses the group's reach, which covers each member's.
   prove every i in 0..members.size { suits(chosen.ticks, members[i]) } by {
-    includes_what_is_covered(chosen.ticks, reach, reaches[i])
+    encloses_what_is_covered(chosen.ticks, reach, reaches[i])
     members[i].is_reached_through(reaches[i], chosen.ticks)
   }
 

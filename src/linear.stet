@@ -1,6 +1,6 @@
 // Proposes ticks that are consecutive multiples of one round step.
 import ./number { Number, are_whole, at_most, rises }
-import ./scale { Proposal, Range, includes, max_intervals }
+import ./scale { Proposal, Range, encloses, max_intervals }
 
 // With a step of more than six times the data's span, too much of any axis would be empty.
 const min_intervals = 1.0 / 6.0
@@ -46,7 +46,7 @@ pub proof fn zero_is_a_tick(ticks: [Number]) {
 // Returns the multiples of the step from the last at or below the data to the first at or above it.
 fn multiples_around(data: Range, step: Number) -> List<Number> {
   require step.is_positive()
-  claim includes(result, data)
+  claim encloses(result, data)
   claim is_evenly_spaced(result) and rises(result)
   claim if step.coefficient.value() is 1 | 2 | 25 | 5 { has_round_step(result) }
   claim if step.exponent >= 0 { are_whole(result) }
@@ -79,7 +79,7 @@ fn multiples_around(data: Range, step: Number) -> List<Number> {
 pub fn proposals(data: Range, is_whole: Bool = false) -> List<Proposal> {
   claim result.size > 0
   claim every proposal in result {
-    includes(proposal.ticks, data) and is_evenly_spaced(proposal.ticks) and rises(proposal.ticks)
+    encloses(proposal.ticks, data) and is_evenly_spaced(proposal.ticks) and rises(proposal.ticks)
   }
 
   claim every proposal in result { has_round_step(proposal.ticks) }

@@ -1,7 +1,7 @@
 // Proposes ticks for a logarithmic axis.
 import ./linear
 import ./number { Number, are_whole, at_most, rises }
-import ./scale { Proposal, Range, includes, max_intervals }
+import ./scale { Proposal, Range, encloses, max_intervals }
 
 // Evenly spaced values suit data within a decade or so, but don't look logarithmic.
 const even_values_cost = 0.3
@@ -43,7 +43,7 @@ spec fn is_past_one(data: Range) -> Bool { data.low.is_at_least_one() and data.h
 // Returns the rungs from the last at or below the data to the first at or above it. If all of the
 // data is on one rung, that gets a neighbor on each side.
 fn Ladder.rungs_around(self, data: Range) -> List<Number> {
-  claim includes(result, data) and rises(result)
+  claim encloses(result, data) and rises(result)
   claim every tick in result { tick.is_positive() }
   claim if is_past_one(data) { are_whole(result) }
 
@@ -106,7 +106,7 @@ pub fn proposals(data: Range, is_whole: Bool = false) -> List<Proposal> {
   require data.low.is_positive(), not (is_whole and data.low.is_below_one())
   claim result.size > 0
   claim every proposal in result {
-    includes(proposal.ticks, data)
+    encloses(proposal.ticks, data)
       and rises(proposal.ticks)
       and every tick in proposal.ticks { tick.is_positive() }
   }

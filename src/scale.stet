@@ -86,13 +86,13 @@ pub const max_intervals = 15
 pub data Proposal { ticks: List<Number>, roundness_cost: F64 }
 
 // Whether an axis with these ticks has a length, and reaches both ends of the data.
-pub spec fn includes(ticks: [Number], data: Range) -> Bool {
+pub spec fn encloses(ticks: [Number], data: Range) -> Bool {
   ticks.size >= 2 and at_most(ticks[0], data.low) and at_most(data.high, ticks[ticks.size - 1])
 }
 
-pub proof fn includes_what_is_covered(ticks: [Number], outer: Range, inner: Range) {
-  require includes(ticks, outer), outer.covers(inner)
-  claim includes(ticks, inner)
+pub proof fn encloses_what_is_covered(ticks: [Number], outer: Range, inner: Range) {
+  require encloses(ticks, outer), outer.covers(inner)
+  claim encloses(ticks, inner)
 
   // Each end of the outer range lies between a tick and that end of the inner one.
   number.at_most_is_transitive(ticks[0], outer.low, inner.low)
