@@ -2,8 +2,7 @@
 import ./axis { Axis }
 import ./charts { Chart }
 import ./groups { suits }
-import ./linear
-import ./number { Number, are_whole, at_most }
+import ./number { Number, at_most }
 import ./numerals
 import ./old_axis { Fault, OldAxis, is_half_a_pixel_above, is_half_a_pixel_apart }
 import ./scale { encloses }
@@ -94,7 +93,18 @@ proof fn same_labels_are_in_place(was: OldAxis, now: Axis, chart: Chart) {
 pub fn compare(chart: Chart, take new_axis: Axis?) -> Comparison {
   proved require (new_axis is none) == chart.is_refused()
   proved require if new_axis is some(now) { suits(now.ticks, chart) }
+
+  // Only a refused chart has no new axis, and any other's suits it.
   claim (result.change is :refused) == (chart.scale is :log and not chart.data.low.is_positive())
+  claim (result.change is :refused) == (result.after is none)
+  claim if result.after is some(now) { suits(now.ticks, chart) }
+
+  // The old axis has this chart's own data. OldAxis.faults claims when each fault is found.
+  claim if result.before is some(was) { was.has_the_data_of(chart) }
+  claim result.faults == if result.before is some(was) { was.faults(chart) } else { [:no_axis] }
+
+  // A chart that isn't refused is fixed when its old axis has a fault, and only then.
+  claim (result.change is :fixed) == (result.after is not none and not result.faults.is_empty())
 
   // A chart that changes is never passed off as the same, and nor is one that was wrong.
   claim (result.change is :same)
@@ -102,27 +112,8 @@ pub fn compare(chart: Chart, take new_axis: Axis?) -> Comparison {
       and result.before is some(was)
       and result.after is some(now)
       and was.labels == now.labels)
-  claim if result.change is :same and chart.scale is :linear {
-    result.before is some(was)
-      and result.after is some(now)
-      and is_in_the_same_place(was, now, chart)
-  }
-
-  // A chart is fixed when its old axis has a fault, and only then.
-  claim (result.change is :fixed) == (result.after is not none and not result.faults.is_empty())
-  claim if result.before is some(was) {
-    result.faults == was.faults(chart)
-  } else {
-    result.faults == [:no_axis]
-  }
-
-  // The old bar is this chart's own, and runs off the scale when it's out by half a pixel.
-  claim if result.before is some(was) { was.has_the_data_of(chart) }
-  claim if result.before is some(was) and chart.scale is :linear {
-    result.faults.has(:off_top)
-        == is_half_a_pixel_above(was.data.high, was.ends.high, was.ends, chart.width)
-      and result.faults.has(:off_bottom)
-        == is_half_a_pixel_above(was.ends.low, was.data.low, was.ends, chart.width)
+  claim if result.before is some(was) and result.after is some(now) and result.change is :same {
+    chart.scale is :log or is_in_the_same_place(was, now, chart)
   }
 
   // Any other change is named by how the ticks move.
@@ -131,17 +122,6 @@ pub fn compare(chart: Chart, take new_axis: Axis?) -> Comparison {
       and result.after is some(now)
       and result.change.describes(was.printed_values(), now.ticks)
   }
-
-  // The new axis is for this chart's own data, included values and scale.
-  claim (result.after is none) == (result.change is :refused)
-  claim if result.after is some(now) {
-    encloses(now.ticks, chart.data)
-      and chart.is_reached_by(now.ticks)
-      and (chart.scale is :log
-        or linear.is_evenly_spaced(now.ticks) and linear.has_round_step(now.ticks))
-  }
-
-  claim if result.after is some(now) and chart.is_whole { are_whole(now.ticks) }
 
   before = OldAxis.of(chart)
   faults: List<Fault> = if before is some(drawn) { drawn.faults(chart) } else { [:no_axis] }
