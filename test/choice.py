@@ -5,48 +5,10 @@ Many of the charts are made to be exactly at a limit, which random ones almost n
 """
 import math
 from decimal import Decimal
-from fractions import Fraction
 
 import old_module
-from rules import (everyday_chart, has_round_step, is_ladder, leading_digits, magnitude, new_axis,
-                   position, rng, run)
-from spacing import (PIXELS_BETWEEN_LABELS, STRIDES, TOLERABLE_WASTE, allowed_axes, count_overlaps,
-                     labeled, waste)
-
-MAX_INTERVALS = 15
-STEP_COSTS = {1: 0, 2: 0.1, Fraction(5, 2): 0.3, 5: 0.1}
-EVEN_VALUES_COST = 0.3
-ROUNDING_IN_A_COST = 1e-5
-
-
-def roundness_costs(chart, ticks):
-    """Yields a cost for each pattern that the ticks follow."""
-    if chart.scale == "linear":
-        yield STEP_COSTS[leading_digits(ticks[1] - ticks[0])]
-        return
-    if has_round_step(ticks) and magnitude(chart.high) - magnitude(chart.low) <= 1:
-        yield STEP_COSTS[leading_digits(ticks[1] - ticks[0])] + EVEN_VALUES_COST
-    if is_ladder(ticks):
-        digits = set(map(leading_digits, ticks))
-        yield 0.3 if 3 in digits else 0.2 if digits != {1} else 0.1 if ticks[1] > 10 * ticks[0] else 0
-
-
-def cost(chart, ticks):
-    """Weighs roundness, spacing and wasted room."""
-    ideal_intervals = min(max(chart.width / 80, 2), 10)
-    places = [position(chart.scale, ticks, tick) for tick in ticks]
-    errors = [abs(math.log2((b - a) * ideal_intervals)) for a, b in zip(places, places[1:])]
-    return min(roundness_costs(chart, ticks)) + 0.5 * sum(errors) / len(errors) + 2 * waste(chart, ticks)
-
-
-def ranks(chart, axis, is_whole=False):
-    """Returns the best and the worst that an axis can rank, given the floats. The lowest wins."""
-    is_wasteful, weighed = waste(chart, axis.ticks) > TOLERABLE_WASTE, cost(chart, axis.ticks)
-    certain, possible = count_overlaps(chart, axis)
-
-    # The longer an axis is, the more of it the same data leaves unused.
-    length = axis.ticks[-1] / axis.ticks[0] if is_wasteful and is_whole and chart.scale == "log" else 0
-    return (is_wasteful, certain, length, weighed), (is_wasteful, possible, length, weighed + ROUNDING_IN_A_COST)
+from model import MAX_INTERVALS, PIXELS_BETWEEN_LABELS, STRIDES, allowed_axes, labeled, ranks
+from rules import everyday_chart, new_axis, rng, run
 
 
 def check(chart, entry):

@@ -7,21 +7,15 @@ import math
 import os
 import re
 import subprocess
-from collections import Counter, defaultdict, namedtuple
+from collections import Counter
 from decimal import Decimal
 from fractions import Fraction
 
-from choice import MAX_INTERVALS, ranks
-from rules import (Chart, check_drawing, difference, everyday_chart, is_ladder, magnitude, new_axis,
-                   old_axis, parse, random_range, rng)
-from spacing import TOLERABLE_WASTE, allowed_axes, count_overlaps, labeled, waste
+from model import (TOLERABLE_WASTE, Row, chart_of, count_overlaps, difference, is_refused, is_whole, is_wrong,
+                   old_axis, ranks, single_charts, waste, whole_axes)
+from rules import check_drawing, everyday_chart, new_axis, parse, random_range, rng
 
-Row = namedtuple("Row", "scale min max width whole include group", defaults=["", "", ""])
 seen = Counter()
-
-
-def chart_of(row):
-    return Chart(row.scale, Fraction(row.min), Fraction(row.max), row.width, (float(row.min), float(row.max)))
 
 
 def report(rows, *options):
@@ -37,35 +31,6 @@ def entries(rows):
     blocks, _ = report(rows)
     assert len(blocks) == len(rows)
     return map(parse, blocks)
-
-
-def is_refused(row):
-    return row.scale == "log" and Fraction(row.min) <= 0
-
-
-def is_wrong(row):
-    included = [Fraction(value) for value in row.include.split()]
-    lowest = min([Fraction(row.min), *included])
-    return row.scale == "log" and (any(value <= 0 for value in included) or row.whole == "yes" and 0 < lowest < 1)
-
-
-def single_charts(rows):
-    """Maps the index of each row that gets an axis to a chart that would get the same one alone."""
-    groups, singles = defaultdict(list), {}
-    for index, row in enumerate(rows):
-        if not is_wrong(row) and not is_refused(row):
-            groups[row.group or index].append(index)
-    for indexes in groups.values():
-        members = [rows[index] for index in indexes]
-        if len({(row.scale, row.whole == "yes") for row in members}) == 1:
-            values = sorted((v for row in members for v in [row.min, row.max, *row.include.split()]), key=Fraction)
-            single = Row(members[0].scale, values[0], values[-1], min(row.width for row in members), members[0].whole)
-            singles.update(dict.fromkeys(indexes, single))
-    return singles
-
-
-def is_whole(axis):
-    return all(tick.denominator == 1 for tick in axis.ticks)
 
 
 def check_chart(row, entry, plain, single):
@@ -109,24 +74,6 @@ def check_file(rows):
     changed = [block for block in blocks if not block.startswith("c: same")]
     assert report(rows, "--changed")[0] == changed
     seen["hidden member"] += sum("group" in block for block in set(blocks) - set(changed))
-
-
-def is_too_long(chart, ticks):
-    """Whether a step or a stride is beyond what NOTES.md allows for data that's narrower than 1."""
-    if chart.scale == "log" and is_ladder(ticks):
-        return magnitude(ticks[1] / ticks[0]) > 4 * (magnitude(chart.high) - magnitude(chart.low) + 1)
-    return ticks[1] - ticks[0] > 10
-
-
-def whole_axes(chart):
-    is_narrow = chart.high - chart.low < 1
-    for axis in filter(is_whole, allowed_axes(chart)):
-        if len(axis.ticks) - 1 <= MAX_INTERVALS and not (is_narrow and is_too_long(chart, axis.ticks)):
-            yield axis
-    for step in [1, 2, 5, 10] if is_narrow else []:
-        counts = range(math.floor(chart.low / step), math.ceil(chart.high / step) + 1)
-        if chart.scale == "linear" or counts[0] > 0:
-            yield labeled([Decimal(count * step) for count in counts])
 
 
 def check_whole_is_best(rows):

@@ -1,4 +1,4 @@
-"""Calls the C module in legacy/ directly, so that rules.py needn't take the program's word for it."""
+"""Calls the C module in legacy/ directly, so that the scripts needn't take the program's word for it."""
 import ctypes
 import subprocess
 from pathlib import Path

@@ -1,34 +1,25 @@
 #!/usr/bin/env python3
-"""Checks the rules on what the built program prints for thousands of charts.
-
-The arithmetic is Python's own exact fractions, and the old axes come straight from the C module, so
-it shares no code with the rest of the program.
-"""
+"""Checks the rules on what the built program prints for thousands of charts."""
 import math
 import os
 import random
 import re
 import subprocess
 from collections import Counter, namedtuple
-from decimal import Decimal, getcontext
+from decimal import Decimal
 from fractions import Fraction
 
-import old_module
+from model import Axis, Chart, difference, faults_in, has_round_step, is_ladder, magnitude, old_axis, position
 
-getcontext().prec = 1000
 rng = random.Random(1)
 
 EXTREMES = ["-1.7976931348623157e308", "-1", "-5e-324", "-0", "0", "5e-324", "1e-320", "0.1",
             "0.30000000000000004", "1", "1." + "0" * 400 + "1", "1e22", "1.7976931348623157e308"]
 WIDTHS = [1, 30, 100, 240, 400, 800, 5000, 2**31 - 1]
-HALF_A_PIXEL = Fraction(1, 2)
-ROUND_STEPS = [1, 2, Fraction(5, 2), 5]
 
 # A drawing's rule is 60 columns long and starts at column 10. No label starts before column 2.
 RULE, MARGIN, FIRST_COLUMN = 60, 10, 2
 
-Chart = namedtuple("Chart", "scale low high width floats")
-Axis = namedtuple("Axis", "ticks labels")
 Entry = namedtuple("Entry", "change reason is_crowded old_drawing new_drawing")
 Label = namedtuple("Label", "text start")
 
@@ -68,26 +59,6 @@ def chart_of_few_floats():
     return "linear", str(write(low)), str(write(low + gap * rng.randint(1, 60))), rng.choice(WIDTHS)
 
 
-def log10(ratio):
-    """Returns a fraction for a power of ten, and otherwise a float."""
-    top, bottom = ratio.as_integer_ratio()
-    decades = math.log10(top) - math.log10(bottom)
-    if top * bottom == 10 ** abs(round(decades)) and 1 in (top, bottom):
-        return Fraction(round(decades))
-    return decades if abs(decades) > 0.1 else math.log1p((top - bottom) / bottom) / math.log(10)
-
-
-def position(scale, ticks, value):
-    """Returns where a value is, from 0 at the first tick to 1 at the last.
-
-    A logarithmic axis that's too short for floats is as good as linear.
-    """
-    first, last = ticks[0], ticks[-1]
-    if scale == "log" and (decades := log10(last / first)) > 1e-30:
-        return log10(value / first) / decades if value > 0 else -math.inf
-    return (value - first) / (last - first)
-
-
 def labels_in(drawing):
     """Returns the labels below a bar and a rule, a line at a time."""
     return [Label(word[0], word.start()) for line in drawing[2:] for word in re.finditer(r"\S+", line)]
@@ -123,70 +94,11 @@ def check_drawing(drawing, chart, axis, faults=()):
     assert not drawn and not unlabeled
 
 
-def old_axis(chart):
-    """Returns what the C module draws, or None if that's no scale. A float is its shortest decimal."""
-    found = old_module.ticks(chart.scale, *chart.floats, chart.width)
-    if not found or not all(math.isfinite(value) for value, _ in found):
-        return None
-    ticks = [Fraction(repr(value)) for value, _ in found]
-    if ticks[0] >= ticks[-1] or (chart.scale == "log" and ticks[0] <= 0):
-        return None
-    return Axis(ticks, [label for _, label in found])
-
-
-def faults_in(chart, old):
-    if not old:
-        return ["no usable axis"]
-
-    def pixel(value):
-        return position(chart.scale, old.ticks, value) * chart.width
-
-    printed = [Fraction(label) for label in old.labels]
-    faults = {
-        "repeated labels": len(set(old.labels)) < len(old.labels),
-        "negative zero": any(label[0] == "-" and value == 0 for label, value in zip(old.labels, printed)),
-        "label doesn't match its tick":
-            any(value != tick and abs(pixel(value) - pixel(tick)) >= HALF_A_PIXEL
-                for value, tick in zip(printed, old.ticks)),
-        "data runs off the top": pixel(chart.high) - chart.width >= HALF_A_PIXEL,
-        "data runs off the bottom": -pixel(chart.low) >= HALF_A_PIXEL,
-    }
-    return [fault for fault, is_there in faults.items() if is_there]
-
-
 def check_overhang_is_real(chart, old, bar):
     """Today's chart is drawn from floats, so its bar can only pass an end if the floats do."""
     low, high = chart.floats
     assert "<<" not in bar or low < float(old.ticks[0]), "the data doesn't run off the bottom"
     assert ">>" not in bar or high > float(old.ticks[-1]), "the data doesn't run off the top"
-
-
-def magnitude(value):
-    """Returns the power of ten of a positive decimal's first digit."""
-    return (Decimal(value.numerator) / value.denominator).adjusted()
-
-
-def leading_digits(value):
-    return value / Fraction(10) ** magnitude(value)
-
-
-def has_round_step(ticks):
-    """Whether the ticks are consecutive multiples of a round step."""
-    step = ticks[1] - ticks[0]
-    return (leading_digits(step) in ROUND_STEPS and ticks[0] % step == 0
-            and all(b - a == step for a, b in zip(ticks, ticks[1:])))
-
-
-def is_ladder(ticks):
-    """Whether the ticks are 1-2-5 or 1-3 in each decade, or powers of ten an equal distance apart."""
-    rungs = [(leading_digits(tick), magnitude(tick)) for tick in ticks]
-    for digits in [[1], [1, 2, 5], [1, 3]]:
-        if all(digit in digits for digit, _ in rungs):
-            places = [decade * len(digits) + digits.index(digit) for digit, decade in rungs]
-            gaps = {b - a for a, b in zip(places, places[1:])}
-            if gaps == {1} or (digits == [1] and len(gaps) == 1):
-                return True
-    return False
 
 
 def check_new_axis(chart, new):
@@ -207,13 +119,6 @@ def check_new_axis(chart, new):
         assert ticks == [low - last_digit, low, low + last_digit]
     else:
         assert ticks[0] < low < ticks[-1]
-
-
-def difference(old, new):
-    was = [Fraction(label) for label in old.labels]
-    has_same_ends = (was[0], was[-1]) == (new.ticks[0], new.ticks[-1])
-    return ("same" if old.labels == new.labels else "relabeled" if was == new.ticks
-            else "respaced" if has_same_ends else "rescaled")
 
 
 def parse(block):

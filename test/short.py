@@ -1,50 +1,18 @@
 #!/usr/bin/env python3
 """Checks what the built program prints with --short against a plain model, and against its usual report."""
 import math
-import re
 from collections import Counter
 from decimal import Decimal
 from fractions import Fraction
 
 import old_module
-from choice import MAX_INTERVALS, ranks
-from needs import (Row, chart_of, is_refused, is_whole, narrow_whole_chart, random_group, report, single_charts,
-                   whole_axes)
-from rules import Axis, check_drawing, check_new_axis, difference, new_axis, old_axis, parse, random_range, rng
-from spacing import PIXELS_BETWEEN_LABELS, allowed_axes, count_overlaps
+from model import (MAX_INTERVALS, PIXELS_BETWEEN_LABELS, UNITS, Row, allowed_axes, chart_of, count_overlaps,
+                   difference, has_extra_digits, is_in_short_range, is_refused, is_whole, old_axis, ranks,
+                   short_label, shown, single_charts, value_of, whole_axes)
+from needs import narrow_whole_chart, random_group, report
+from rules import check_drawing, check_new_axis, new_axis, parse, random_range, rng
 
-UNITS = {"": 1, "k": 10**3, "M": 10**6, "B": 10**9, "T": 10**12}
 seen = Counter()
-
-
-def value_of(label):
-    number, letter = re.fullmatch(r"(.*\d)([kMBT]?)", label).groups()
-    return Fraction(number) * UNITS[letter]
-
-
-def is_in_short_range(ticks):
-    sizes = [abs(tick) for tick in ticks]
-    is_ruled_out = any(size >= 10**15 or 0 < size < Fraction(1, 1000) for size in sizes)
-    return max(sizes) >= 10_000 and not is_ruled_out
-
-
-def short_label(tick):
-    letter = max((letter for letter in UNITS if abs(tick) >= UNITS[letter]), key=UNITS.get, default="")
-    count = Decimal(tick.numerator) / tick.denominator / UNITS[letter]
-    return f"{count.normalize():f}{letter}"
-
-
-def has_extra_digits(labels):
-    return any(re.search(r"(\d\.?){4}[kMBT]", label) for label in labels)
-
-
-def shown(usual):
-    """Returns an axis with the labels that --short gives it."""
-    if not is_in_short_range(usual.ticks):
-        return usual
-    short = list(map(short_label, usual.ticks))
-    is_longer = max(map(len, short)) > max(map(len, usual.labels))
-    return usual if has_extra_digits(short) and is_longer else Axis(usual.ticks, short)
 
 
 def check_is_best(single, new):
@@ -137,7 +105,6 @@ def chart_that_just_fits():
     widths = [old_module.label_width(short_label(tick)) for tick in ticks]
     gap = max(a + b for a, b in zip(widths, widths[1:])) / 2 + PIXELS_BETWEEN_LABELS
     return Row("linear", str(ticks[0]), str(ticks[-1]), math.ceil(gap * intervals) - rng.randint(0, 1))
-
 
 rows = [row for i in range(600) for row in random_group(rng.choice(["", f"g{i}"]))]
 rows += [Row(rng.choice(["linear", "log"]), *random_range(), rng.randint(1, 900)) for _ in range(500)]
