@@ -3,12 +3,11 @@
 
 Many of the charts are made to be exactly at a limit, which random ones almost never are.
 """
-import math
 from decimal import Decimal
 
-import old_module
-from model import MAX_INTERVALS, PIXELS_BETWEEN_LABELS, STRIDES, allowed_axes, labeled, ranks
-from rules import everyday_chart, new_axis, rng, run
+from model import MAX_INTERVALS, STRIDES, allowed_axes, labeled, ranks
+from samples import everyday_chart, rng, width_that_just_fits
+from rules import new_axis, run
 
 
 def check(chart, entry):
@@ -32,9 +31,7 @@ def chart_that_just_fits():
     else:
         stride, first = rng.choice(STRIDES[:5]), rng.randint(-20, 10)
         ticks = [Decimal(1).scaleb(stride * (first + i)) for i in range(intervals + 1)]
-    widths = [old_module.label_width(label) for label in labeled(ticks).labels]
-    gap = max(a + b for a, b in zip(widths, widths[1:])) / 2 + PIXELS_BETWEEN_LABELS
-    return scale, ticks[0], ticks[-1], math.ceil(gap * intervals)
+    return scale, ticks[0], ticks[-1], width_that_just_fits(labeled(ticks).labels)
 
 
 def chart_that_fills_a_quarter():

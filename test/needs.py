@@ -13,7 +13,8 @@ from fractions import Fraction
 
 from model import (TOLERABLE_WASTE, Row, chart_of, count_overlaps, difference, is_refused, is_whole, is_wrong,
                    old_axis, ranks, single_charts, waste, whole_axes)
-from rules import check_drawing, everyday_chart, new_axis, parse, random_range, rng
+from samples import narrow_whole_chart, random_group, rng
+from rules import check_drawing, new_axis, parse
 
 seen = Counter()
 
@@ -94,31 +95,12 @@ def check_whole_is_best(rows):
             seen["flat"] += 1
 
 
-def random_group(name):
-    """Yields the rows of a group, some of which don't belong in it."""
-    scale, whole = rng.choice(["linear", "log"]), rng.choice(["yes", "no", ""])
-    for _ in range(rng.choice([1, 2, 2, 3, 8])):
-        other_scale, low, high, width = everyday_chart()
-        ends = random_range() if rng.random() < 0.05 else [low, high]
-        values = [rng.choice(["0", "1", low, everyday_chart()[2]]) for _ in range(rng.choice([0, 0, 1, 3]))]
-        row = Row(scale, *ends, width, whole, " ".join(values), name)
-        yield rng.choice([row] * 10 + [row._replace(scale=other_scale), row._replace(whole="no")])
-
-
 def short_whole_chart():
     """Returns a chart whose best axis is likely to have fractions."""
     scale = rng.choice(["linear", "log"])
     low = 1 + Decimal(rng.randint(-500 if scale == "linear" else 0, rng.choice([20, 500, 10**6]))) / rng.choice([1, 100])
     high = low + Decimal(rng.randint(0, 30)) / rng.choice([1, 1, 10, 1000])
     return Row(scale, str(low), str(high), rng.randint(1, rng.choice([60, 900])), "yes")
-
-
-def narrow_whole_chart():
-    """Returns a logarithmic chart near a round number, whose whole axes are all likely to be mostly unused."""
-    near = Decimal(rng.choice([1, 1, 2, 3, 5, 12])).scaleb(rng.choice([0, 1, 3, rng.randint(0, 25)]))
-    low = max(near + Decimal(rng.randint(-200, 200)) / rng.choice([100, 10_000]), 1)
-    high = low + Decimal(rng.randint(1, 60)).scaleb(-rng.choice([2, 3, 25]))
-    return Row("log", str(low), str(high), rng.randint(1, rng.choice([80, 900])), "yes")
 
 
 def main():

@@ -2,7 +2,6 @@
 """Checks the rules on what the built program prints for thousands of charts."""
 import math
 import os
-import random
 import re
 import subprocess
 from collections import Counter, namedtuple
@@ -10,8 +9,7 @@ from decimal import Decimal
 from fractions import Fraction
 
 from model import Axis, Chart, difference, faults_in, has_round_step, is_ladder, magnitude, old_axis, position
-
-rng = random.Random(1)
+from samples import everyday_chart, random_range, rng
 
 EXTREMES = ["-1.7976931348623157e308", "-1", "-5e-324", "-0", "0", "5e-324", "1e-320", "0.1",
             "0.30000000000000004", "1", "1." + "0" * 400 + "1", "1e22", "1.7976931348623157e308"]
@@ -22,33 +20,6 @@ RULE, MARGIN, FIRST_COLUMN = 60, 10, 2
 
 Entry = namedtuple("Entry", "change reason is_crowded old_drawing new_drawing")
 Label = namedtuple("Label", "text start")
-
-
-def random_number(exponent):
-    size = 10 ** rng.choice([1, 2, 3, 17])
-    return Decimal(rng.randint(-size // 3, size)).scaleb(exponent)
-
-
-def random_range():
-    exponent = rng.choice([rng.randint(-8, 8), rng.randint(-300, 280)])
-    first = random_number(exponent)
-    second = rng.choice([
-        random_number(exponent),
-        random_number(rng.randint(-300, 280)),
-        first + random_number(exponent - rng.randint(0, 20)),
-        first,
-    ])
-    return [str(value) for value in sorted([first, second])]
-
-
-def everyday_chart():
-    """Returns a chart with few digits and little room, where ties and near misses are common."""
-    exponent = rng.choice([0, 0, -1, -2, rng.randint(-8, 8)])
-    low = rng.choice([0, rng.randint(-20, 20), rng.randint(1, 200), rng.randint(1, 10**7)])
-    high = low + rng.randint(0, rng.choice([20, 200, 10**5]))
-    width = rng.choice([rng.randint(1, 150), rng.randrange(100, 900, 20)])
-    ends = [str(Decimal(end).scaleb(exponent)) for end in [low, high]]
-    return (rng.choice(["linear", "linear", "log"]), *ends, width)
 
 
 def chart_of_few_floats():

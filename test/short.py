@@ -1,16 +1,15 @@
 #!/usr/bin/env python3
 """Checks what the built program prints with --short against a plain model, and against its usual report."""
-import math
 from collections import Counter
 from decimal import Decimal
 from fractions import Fraction
 
-import old_module
-from model import (MAX_INTERVALS, PIXELS_BETWEEN_LABELS, UNITS, Row, allowed_axes, chart_of, count_overlaps,
-                   difference, has_extra_digits, is_in_short_range, is_refused, is_whole, old_axis, ranks,
-                   short_label, shown, single_charts, value_of, whole_axes)
-from needs import narrow_whole_chart, random_group, report
-from rules import check_drawing, check_new_axis, new_axis, parse, random_range, rng
+from model import (MAX_INTERVALS, UNITS, Row, allowed_axes, chart_of, count_overlaps, difference,
+                   has_extra_digits, is_in_short_range, is_refused, is_whole, old_axis, ranks, short_label,
+                   shown, single_charts, value_of, whole_axes)
+from samples import narrow_whole_chart, random_group, random_range, rng, width_that_just_fits
+from needs import report
+from rules import check_drawing, check_new_axis, new_axis, parse
 
 seen = Counter()
 
@@ -97,19 +96,18 @@ def chart_near_a_limit():
     return Row(scale, *map(str, sorted([sign * end, sign * other])), width, rng.choice(["", "", "yes"]))
 
 
-def chart_that_just_fits():
+def chart_whose_short_labels_just_fit():
     """Returns a chart that has an axis whose closest labels are 8 pixels apart, or a little closer."""
     step = Fraction(rng.choice([10, 20, 25, 50]) * 10 ** rng.randint(2, 12))
     first, intervals = rng.randint(-20, 20), rng.randint(1, 10)
     ticks = [step * (first + i) for i in range(intervals + 1)]
-    widths = [old_module.label_width(short_label(tick)) for tick in ticks]
-    gap = max(a + b for a, b in zip(widths, widths[1:])) / 2 + PIXELS_BETWEEN_LABELS
-    return Row("linear", str(ticks[0]), str(ticks[-1]), math.ceil(gap * intervals) - rng.randint(0, 1))
+    width = width_that_just_fits([short_label(tick) for tick in ticks])
+    return Row("linear", str(ticks[0]), str(ticks[-1]), width - rng.randint(0, 1))
 
 rows = [row for i in range(600) for row in random_group(rng.choice(["", f"g{i}"]))]
 rows += [Row(rng.choice(["linear", "log"]), *random_range(), rng.randint(1, 900)) for _ in range(500)]
 rows += [chart_near_a_limit() for _ in range(3000)]
-rows += [chart_that_just_fits() for _ in range(1000)]
+rows += [chart_whose_short_labels_just_fit() for _ in range(1000)]
 rows += [narrow_whole_chart() for _ in range(500)]
 rng.shuffle(rows)
 check_file(rows)

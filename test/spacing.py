@@ -4,7 +4,8 @@
 For a crowded chart, it tries every other axis that NOTES.md allows.
 """
 from model import TOLERABLE_WASTE, allowed_axes, count_overlaps, waste
-from rules import everyday_chart, new_axis, random_range, rng, run
+from samples import everyday_chart, random_range, rng
+from rules import new_axis, run
 
 
 def check(chart, entry):
