@@ -5,9 +5,10 @@ Many of the charts are made to be exactly at a limit, which random ones almost n
 """
 from decimal import Decimal
 
-from model import MAX_INTERVALS, STRIDES, allowed_axes, labeled, ranks
+from checks import check_each
+from model import MAX_INTERVALS, STRIDES, Row, allowed_axes, labeled, ranks
+from program import new_axis
 from samples import everyday_chart, rng, width_that_just_fits
-from rules import new_axis, run
 
 
 def check(chart, entry):
@@ -31,21 +32,21 @@ def chart_that_just_fits():
     else:
         stride, first = rng.choice(STRIDES[:5]), rng.randint(-20, 10)
         ticks = [Decimal(1).scaleb(stride * (first + i)) for i in range(intervals + 1)]
-    return scale, ticks[0], ticks[-1], width_that_just_fits(labeled(ticks).labels)
+    return Row(scale, str(ticks[0]), str(ticks[-1]), width_that_just_fits(labeled(ticks).labels))
 
 
 def chart_that_fills_a_quarter():
     """Returns a narrow chart whose data is exactly a quarter of a round step or stride."""
     start, width = Decimal(rng.randint(1, 99)), rng.randint(15, 50)
     if rng.random() < 0.3:
-        return "linear", start, start + Decimal(rng.choice([10, 20, 25, 50])) / 4, width
+        return Row("linear", str(start), str(start + Decimal(rng.choice([10, 20, 25, 50])) / 4), width)
     low = start.scaleb(rng.randint(-80, 80))
-    return "log", low, low.scaleb(rng.choice([20, 100, 200]) // 4), width
+    return Row("log", str(low), str(low.scaleb(rng.choice([20, 100, 200]) // 4)), width)
 
 
 def main():
     makers = [everyday_chart, chart_that_just_fits, chart_that_fills_a_quarter]
-    counts, _ = run([make() for make in makers for _ in range(2000)], check)
+    counts, _ = check_each([make() for make in makers for _ in range(2000)], check)
     assert len(counts) == 2 and min(counts.values()) >= 1000, counts
 
 

@@ -4,34 +4,18 @@
 A plain model works out which rows are bad, and the single chart whose axis each other row should get.
 """
 import math
-import os
-import re
-import subprocess
 from collections import Counter
 from decimal import Decimal
 from fractions import Fraction
 
+from checks import showing
 from model import (TOLERABLE_WASTE, Row, chart_of, count_overlaps, difference, is_refused, is_whole, is_wrong,
                    old_axis, ranks, single_charts, waste, whole_axes)
+from program import entries, new_axis, parse, run
 from samples import narrow_whole_chart, random_group, rng
-from rules import check_drawing, new_axis, parse
+from rules import check_drawing
 
 seen = Counter()
-
-
-def report(rows, *options):
-    """Returns each chart's part of the report, and the lines of the bad rows."""
-    table = f"name,{','.join(Row._fields)}\n" + "".join("c,%s,%s,%s,%d,%s,%s,%s\n" % row for row in rows)
-    result = subprocess.run([os.environ["PROGRAM"], *options], input=table, capture_output=True, text=True)
-    assert result.returncode == (2 if result.stderr else 1 if "refused" in result.stdout else 0), result.stderr
-    bad_lines = [int(re.match(r"ticks: line (\d+): ", line)[1]) for line in result.stderr.splitlines()]
-    return result.stdout.split("\n\n")[:-1], bad_lines
-
-
-def entries(rows):
-    blocks, _ = report(rows)
-    assert len(blocks) == len(rows)
-    return map(parse, blocks)
 
 
 def check_chart(row, entry, plain, single):
@@ -56,24 +40,22 @@ def check_chart(row, entry, plain, single):
 def check_file(rows):
     singles = single_charts(rows)
     kept = [i for i, row in enumerate(rows) if i in singles or is_refused(row) and not is_wrong(row)]
-    blocks, bad_lines = report(rows)
+    report = run(rows)
+    blocks, bad_lines = report.blocks, report.bad_lines
     assert len(blocks) == len(kept) and bad_lines == sorted(i + 2 for i in set(range(len(rows))) - set(kept))
     seen.update("wrong" if is_wrong(rows[line - 2]) else "mixed" for line in bad_lines)
 
     expected = dict(zip(singles, entries(singles.values())))
     for i, block, plain in zip(kept, blocks, entries([Row(*rows[i][:4]) for i in kept])):
-        try:
+        with showing(block):
             if is_refused(rows[i]) or rows[i] == Row(*rows[i][:4]):
                 assert parse(block) == plain
             else:
                 check_chart(rows[i], parse(block), plain, expected[i])
-        except AssertionError:
-            print(block)
-            raise
 
-    assert sorted(report(rng.sample(rows, len(rows)))[0]) == sorted(blocks)
+    assert sorted(run(rng.sample(rows, len(rows))).blocks) == sorted(blocks)
     changed = [block for block in blocks if not block.startswith("c: same")]
-    assert report(rows, "--changed")[0] == changed
+    assert run(rows, "--changed").blocks == changed
     seen["hidden member"] += sum("group" in block for block in set(blocks) - set(changed))
 
 

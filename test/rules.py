@@ -1,14 +1,12 @@
 #!/usr/bin/env python3
 """Checks the rules on what the built program prints for thousands of charts."""
 import math
-import os
-import re
-import subprocess
-from collections import Counter, namedtuple
 from decimal import Decimal
 from fractions import Fraction
 
-from model import Axis, Chart, difference, faults_in, has_round_step, is_ladder, magnitude, old_axis, position
+from checks import check_each
+from model import Row, difference, faults_in, has_round_step, is_ladder, magnitude, old_axis, position
+from program import labels_in, new_axis
 from samples import everyday_chart, random_range, rng
 
 EXTREMES = ["-1.7976931348623157e308", "-1", "-5e-324", "-0", "0", "5e-324", "1e-320", "0.1",
@@ -18,21 +16,13 @@ WIDTHS = [1, 30, 100, 240, 400, 800, 5000, 2**31 - 1]
 # A drawing's rule is 60 columns long and starts at column 10. No label starts before column 2.
 RULE, MARGIN, FIRST_COLUMN = 60, 10, 2
 
-Entry = namedtuple("Entry", "change reason is_crowded old_drawing new_drawing")
-Label = namedtuple("Label", "text start")
-
 
 def chart_of_few_floats():
     """Returns a chart so narrow that the gaps between floats show, written in one of three ways."""
     low = rng.uniform(-10, 10) * 10.0 ** rng.randint(-20, 25)
     gap = math.ulp(low)
     write = rng.choice([repr, Decimal, lambda end: Decimal(end) + Decimal(gap) * rng.randint(-4, 4) / 10])
-    return "linear", str(write(low)), str(write(low + gap * rng.randint(1, 60))), rng.choice(WIDTHS)
-
-
-def labels_in(drawing):
-    """Returns the labels below a bar and a rule, a line at a time."""
-    return [Label(word[0], word.start()) for line in drawing[2:] for word in re.finditer(r"\S+", line)]
+    return Row("linear", str(write(low)), str(write(low + gap * rng.randint(1, 60))), rng.choice(WIDTHS))
 
 
 def columns_for(scale, ticks, value):
@@ -92,19 +82,6 @@ def check_new_axis(chart, new):
         assert ticks[0] < low < ticks[-1]
 
 
-def parse(block):
-    headline, _, *lines = block.split("\n")
-    change, reason, warning = re.fullmatch(r"c: (\w+) \((.*?)(; the new labels are crowded)?\)", headline).groups()
-    split = next(i for i, line in enumerate(lines) if line.startswith("  new"))
-    return Entry(change, reason, bool(warning), lines[:split], lines[split:])
-
-
-def new_axis(entry, value_of=Fraction):
-    # Sorting hides where the labels are drawn, which check_drawing then looks at.
-    labels = sorted((label.text for label in labels_in(entry.new_drawing)), key=value_of)
-    return Axis([value_of(label) for label in labels], labels)
-
-
 def check(chart, entry):
     """Checks one chart's part of the report, and returns its change and its old axis's faults."""
     change, reason, _, old_drawing, new_drawing = entry
@@ -132,32 +109,13 @@ def check(chart, entry):
     return [change, *faults]
 
 
-def run(rows, check_entry):
-    """Checks each chart in a report. Returns a count of all that the checks returned, and the summary."""
-    table = "name,scale,min,max,width\n" + "".join("c,%s,%s,%s,%d\n" % row for row in rows)
-    result = subprocess.run([os.environ["PROGRAM"]], input=table, capture_output=True, text=True)
-    assert (result.returncode, result.stderr) == (1, ""), result.stderr
-    *blocks, summary = result.stdout.split("\n\n")
-    assert len(blocks) == len(rows)
-
-    counts = Counter()
-    for (scale, low, high, width), block in zip(rows, blocks):
-        chart = Chart(scale, Fraction(low), Fraction(high), width, (float(low), float(high)))
-        try:
-            counts.update(check_entry(chart, parse(block)))
-        except AssertionError:
-            print(block)
-            raise
-    return counts, summary
-
-
 def main():
     ranges = [[low, high] for i, low in enumerate(EXTREMES) for high in EXTREMES[i:]]
-    rows = [(scale, *ends, width) for ends in ranges for scale in ["linear", "log"] for width in WIDTHS]
-    rows += [(rng.choice(["linear", "log"]), *random_range(), rng.choice(WIDTHS)) for _ in range(20_000)]
+    rows = [Row(scale, *ends, width) for ends in ranges for scale in ["linear", "log"] for width in WIDTHS]
+    rows += [Row(rng.choice(["linear", "log"]), *random_range(), rng.choice(WIDTHS)) for _ in range(20_000)]
     rows += [everyday_chart() for _ in range(10_000)]
     rows += [chart_of_few_floats() for _ in range(1000)]
-    counts, summary = run(rows, check)
+    counts, summary = check_each(rows, check)
 
     # Each of the six changes and the six faults was seen many times, so no check passed by default.
     assert len(counts) == 12 and min(counts.values()) >= 20, counts

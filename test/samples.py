@@ -33,16 +33,16 @@ def everyday_chart():
     high = low + rng.randint(0, rng.choice([20, 200, 10**5]))
     width = rng.choice([rng.randint(1, 150), rng.randrange(100, 900, 20)])
     ends = [str(Decimal(end).scaleb(exponent)) for end in [low, high]]
-    return (rng.choice(["linear", "linear", "log"]), *ends, width)
+    return Row(rng.choice(["linear", "linear", "log"]), *ends, width)
 
 
 def random_group(name):
     """Yields the rows of a group, some of which don't belong in it."""
     scale, whole = rng.choice(["linear", "log"]), rng.choice(["yes", "no", ""])
     for _ in range(rng.choice([1, 2, 2, 3, 8])):
-        other_scale, low, high, width = everyday_chart()
+        other_scale, low, high, width, *_ = everyday_chart()
         ends = random_range() if rng.random() < 0.05 else [low, high]
-        values = [rng.choice(["0", "1", low, everyday_chart()[2]]) for _ in range(rng.choice([0, 0, 1, 3]))]
+        values = [rng.choice(["0", "1", low, everyday_chart().max]) for _ in range(rng.choice([0, 0, 1, 3]))]
         row = Row(scale, *ends, width, whole, " ".join(values), name)
         yield rng.choice([row] * 10 + [row._replace(scale=other_scale), row._replace(whole="no")])
 

@@ -4,12 +4,13 @@ from collections import Counter
 from decimal import Decimal
 from fractions import Fraction
 
+from checks import showing
 from model import (MAX_INTERVALS, UNITS, Row, allowed_axes, chart_of, count_overlaps, difference,
                    has_extra_digits, is_in_short_range, is_refused, is_whole, old_axis, ranks, short_label,
                    shown, single_charts, value_of, whole_axes)
+from program import new_axis, parse, run
 from samples import narrow_whole_chart, random_group, random_range, rng, width_that_just_fits
-from needs import report
-from rules import check_drawing, check_new_axis, new_axis, parse
+from rules import check_drawing, check_new_axis
 
 seen = Counter()
 
@@ -62,26 +63,23 @@ def check_chart(row, entry, usual, single):
 
 
 def check_file(rows):
-    (blocks, bad_lines), (usual_blocks, usual_bad_lines) = report(rows, "--short"), report(rows)
-    assert bad_lines == usual_bad_lines
-    kept = sorted(set(range(len(rows))) - {line - 2 for line in bad_lines})
-    assert len(blocks) == len(usual_blocks) == len(kept)
+    report, usual_report = run(rows, "--short"), run(rows)
+    assert report.bad_lines == usual_report.bad_lines
+    kept = sorted(set(range(len(rows))) - {line - 2 for line in report.bad_lines})
+    assert len(report.blocks) == len(usual_report.blocks) == len(kept)
 
     singles, axes = single_charts(rows), {}
-    for i, block, usual in zip(kept, blocks, usual_blocks):
-        try:
+    for i, block, usual in zip(kept, report.blocks, usual_report.blocks):
+        with showing(block):
             assert block.split("\n")[1] == usual.split("\n")[1]  # This is the data line.
             if is_refused(rows[i]):
                 assert block == usual
             else:
                 new = check_chart(rows[i], parse(block), parse(usual), singles[i])
                 assert axes.setdefault(rows[i].group or i, new) == new
-        except AssertionError:
-            print(block)
-            raise
 
-    changed = [block for block in blocks if not block.startswith("c: same")]
-    assert report(rows, "--short", "--changed")[0] == changed
+    changed = [block for block in report.blocks if not block.startswith("c: same")]
+    assert run(rows, "--short", "--changed").blocks == changed
 
 
 def chart_near_a_limit():

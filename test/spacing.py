@@ -3,9 +3,10 @@
 
 For a crowded chart, it tries every other axis that NOTES.md allows.
 """
-from model import TOLERABLE_WASTE, allowed_axes, count_overlaps, waste
+from checks import check_each
+from model import TOLERABLE_WASTE, Row, allowed_axes, count_overlaps, waste
+from program import new_axis
 from samples import everyday_chart, random_range, rng
-from rules import new_axis, run
 
 
 def check(chart, entry):
@@ -29,8 +30,8 @@ def check(chart, entry):
 
 def main():
     rows = [everyday_chart() for _ in range(15_000)]
-    rows += [(rng.choice(["linear", "log"]), *random_range(), rng.randint(1, 900)) for _ in range(5_000)]
-    counts, _ = run(rows, check)
+    rows += [Row(rng.choice(["linear", "log"]), *random_range(), rng.randint(1, 900)) for _ in range(5_000)]
+    counts, _ = check_each(rows, check)
 
     # Both scales had many crowded charts and many others.
     assert len(counts) == 4 and min(counts.values()) >= 100, counts
