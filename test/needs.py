@@ -8,12 +8,11 @@ from collections import Counter
 from decimal import Decimal
 from fractions import Fraction
 
-from checks import showing
-from model import (TOLERABLE_WASTE, Row, chart_of, count_overlaps, difference, is_refused, is_whole, is_wrong,
-                   old_axis, ranks, single_charts, waste, whole_axes)
+from checks import check_only_new_axis_differs, showing
+from model import (TOLERABLE_WASTE, Row, chart_of, is_refused, is_whole, is_wrong, ranks, single_charts,
+                   waste, whole_axes)
 from program import entries, new_axis, parse, run
 from samples import narrow_whole_chart, random_group, rng
-from rules import check_drawing
 
 seen = Counter()
 
@@ -24,17 +23,8 @@ def check_chart(row, entry, plain, single):
     assert new == new_axis(single)
     assert all(new.ticks[0] <= Fraction(v) <= new.ticks[-1] for v in [row.min, row.max, *row.include.split()])
     assert row.whole != "yes" or is_whole(new)
-    check_drawing(entry.new_drawing, chart, new)
-
-    certain, possible = count_overlaps(chart, new)
-    assert possible > 0 if entry.is_crowded else certain == 0
+    check_only_new_axis_differs(chart, entry, new, plain)
     seen["wider than its crowded group"] += single.is_crowded and not entry.is_crowded
-
-    assert entry.old_drawing == plain.old_drawing
-    if plain.change == "fixed":
-        assert (entry.change, entry.reason) == ("fixed", plain.reason)
-    else:
-        assert entry.change == difference(old_axis(chart), new)
 
 
 def check_file(rows):

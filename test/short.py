@@ -4,13 +4,11 @@ from collections import Counter
 from decimal import Decimal
 from fractions import Fraction
 
-from checks import showing
-from model import (MAX_INTERVALS, UNITS, Row, allowed_axes, chart_of, count_overlaps, difference,
-                   has_extra_digits, is_in_short_range, is_refused, is_whole, old_axis, ranks, short_label,
-                   shown, single_charts, value_of, whole_axes)
+from checks import check_new_axis, check_only_new_axis_differs, showing
+from model import (MAX_INTERVALS, UNITS, Row, allowed_axes, chart_of, has_extra_digits, is_in_short_range,
+                   is_refused, is_whole, ranks, short_label, shown, single_charts, value_of, whole_axes)
 from program import new_axis, parse, run
 from samples import narrow_whole_chart, random_group, random_range, rng, width_that_just_fits
-from rules import check_drawing, check_new_axis
 
 seen = Counter()
 
@@ -41,16 +39,7 @@ def check_chart(row, entry, usual, single):
     assert len(set(new.labels)) == len(new.labels)
     assert new.ticks[0] <= Fraction(single.min) and Fraction(single.max) <= new.ticks[-1]
     check_is_best(single, new)
-    check_drawing(entry.new_drawing, chart, new)
-
-    certain, possible = count_overlaps(chart, new)
-    assert possible > 0 if entry.is_crowded else certain == 0
-
-    assert entry.old_drawing == usual.old_drawing
-    if usual.change == "fixed":
-        assert (entry.change, entry.reason) == ("fixed", usual.reason)
-    else:
-        assert entry.change == difference(old_axis(chart), new)
+    check_only_new_axis_differs(chart, entry, new, usual)
 
     seen[f"{'short' if has_letters else 'usual'} on a {row.scale} scale"] += 1
     seen["other ticks"] += new.ticks != usual_new.ticks
@@ -102,13 +91,19 @@ def chart_whose_short_labels_just_fit():
     width = width_that_just_fits([short_label(tick) for tick in ticks])
     return Row("linear", str(ticks[0]), str(ticks[-1]), width - rng.randint(0, 1))
 
-rows = [row for i in range(600) for row in random_group(rng.choice(["", f"g{i}"]))]
-rows += [Row(rng.choice(["linear", "log"]), *random_range(), rng.randint(1, 900)) for _ in range(500)]
-rows += [chart_near_a_limit() for _ in range(3000)]
-rows += [chart_whose_short_labels_just_fit() for _ in range(1000)]
-rows += [narrow_whole_chart() for _ in range(500)]
-rng.shuffle(rows)
-check_file(rows)
 
-# Each case was seen many times, so no check passed by default.
-assert len(seen) == 10 and min(seen.values()) >= 20, seen
+def main():
+    rows = [row for i in range(600) for row in random_group(rng.choice(["", f"g{i}"]))]
+    rows += [Row(rng.choice(["linear", "log"]), *random_range(), rng.randint(1, 900)) for _ in range(500)]
+    rows += [chart_near_a_limit() for _ in range(3000)]
+    rows += [chart_whose_short_labels_just_fit() for _ in range(1000)]
+    rows += [narrow_whole_chart() for _ in range(500)]
+    rng.shuffle(rows)
+    check_file(rows)
+
+    # Each case was seen many times, so no check passed by default.
+    assert len(seen) == 10 and min(seen.values()) >= 20, seen
+
+
+if __name__ == "__main__":
+    main()

@@ -3,7 +3,7 @@
 
 For a crowded chart, it tries every other axis that NOTES.md allows.
 """
-from checks import check_each
+from checks import check_crowding, check_each
 from model import TOLERABLE_WASTE, Row, allowed_axes, count_overlaps, waste
 from program import new_axis
 from samples import everyday_chart, random_range, rng
@@ -15,11 +15,11 @@ def check(chart, entry):
         return []
 
     chosen = new_axis(entry)
-    certain, possible = count_overlaps(chart, chosen)
-    assert possible > 0 if entry.is_crowded else certain == 0
+    check_crowding(chart, entry, chosen)
     if chart.low == chart.high or not entry.is_crowded:
         return [(chart.scale, entry.is_crowded)]
 
+    certain, _ = count_overlaps(chart, chosen)
     others = list(allowed_axes(chart))
     assert chosen in others
     for other in others:
